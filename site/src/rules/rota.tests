@@ -1,0 +1,44 @@
+fn rota_of(size: Int) -> Rota {
+  var rota = Rota()
+  for _ in 0..size { rota.join() }
+  rota
+}
+
+fn turns(edit rota: Rota, count: Int, favorite: Int?, closed: [Int] = []) -> List<Int> {
+  List.filled_by(count, _ => rota.take_turn(favorite, id => not closed.has(id))?.id else -1)
+}
+
+test "with no favorite, everyone goes in order" {
+  var rota = rota_of(3)
+  expect turns(edit rota, 7, none) == [0, 1, 2, 0, 1, 2, 0]
+}
+
+test "a favorite gets four turns in five" {
+  var rota = rota_of(4)
+  expect turns(edit rota, 11, 1) == [0, 1, 1, 1, 1, 2, 1, 1, 1, 1, 3]
+}
+
+test "a closed id gets no turn, even as the favorite, and is first when it opens" {
+  var rota = rota_of(3)
+  expect turns(edit rota, 4, 0, closed: [0]) == [1, 2, 1, 2]
+  expect turns(edit rota, 1, none) == [0]
+}
+
+test "there's no turn when nothing is open" {
+  var empty = rota_of(0), closed = rota_of(1)
+  expect turns(edit empty, 1, 0) == [-1]
+  expect turns(edit closed, 1, 0, closed: [0]) == [-1]
+}
+
+test "a flood of new favorites doesn't make anyone wait longer than was promised" {
+  var rota = rota_of(6)
+  promised = rota.longest_wait(5)
+  var waited = 0
+  loop {
+    rota.join()
+    if turns(edit rota, 1, rota.size() - 1) == [5] { break }
+    waited += 1
+  }
+
+  expect (waited, promised) == (25, 25)
+}
