@@ -1,0 +1,20 @@
+// All that passes between the site and a crawler.
+
+// A page as it was when it was fetched. `page` is the id that it keeps wherever it moves, and
+// `home` is its canonical address. A crawler can only compare `revision` with the one that it saw
+// before.
+pub data Fetched { page: Size, home: Text, revision: Int, links: List<Text> = [] }
+
+pub type Reply = found(Fetched) | redirect(Text) | missing
+
+pub fn without_query(address: Str) -> Str { address.cut('?').0 }
+
+// Addresses that differ only in a query's value are a family, which is named as "/news?month=*".
+pub fn family_name(address: Str) -> Text? {
+  (stem, some(_)) = address.cut('=') else return none
+  "{stem}=*"
+}
+
+expect without_query("/news?month=3") == "/news" and without_query("/news") == "/news"
+expect family_name("/news?month=3") == "/news?month=*"
+expect family_name("/news") is none
