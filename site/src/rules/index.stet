@@ -1,0 +1,55 @@
+// The search index, and what the crawler has learned about each page in it.
+import ./belief { Belief }
+import ./clock
+import ./web { Fetched }
+
+pub data Entry {
+  address: Text,
+  revision: Int,
+  fetched_at: Int,
+  belief: Belief = Belief(),
+  revisits: Int = 0,
+  changes_seen: Int = 0,
+}
+
+// What a fetched page meant for its entry.
+pub type Update = added | changed | relocated | unchanged
+
+// Entries are kept by the page's id, so a page has one however many addresses lead to it.
+pub type Index { pub readonly entries: Map<Size, Entry> }
+
+pub fn Index.new() -> Index { Index { entries: Map() } }
+
+pub fn Index.store(edit self, fetched: Fetched, now: Int) -> Update {
+  claim @entries.get(fetched.page) is some(entry)
+    and entry.address == fetched.home
+    and entry.revision == fetched.revision
+    and entry.fetched_at == now
+  claim every page: Size {
+    page == fetched.page or identical(@entries.get(page), old @entries.get(page))
+  }
+
+  if edit @entries.get(fetched.page) is some(entry) { return entry.refresh(fetched, now) }
+  @entries[fetched.page] = Entry {
+    address: fetched.home,
+    revision: fetched.revision,
+    fetched_at: now,
+  }
+
+  :added
+}
+
+fn Entry.refresh(edit self, fetched: Fetched, now: Int) -> Update {
+  has_changed = fetched.revision != @revision
+  has_moved = fetched.home != @address
+  @belief.observe(clock.in_days(now - @fetched_at), has_changed)
+  @revisits += 1
+  if has_changed { @changes_seen += 1 }
+  (@address, @revision, @fetched_at) = (fetched.home, fetched.revision, now)
+  if has_changed { :changed } else if has_moved { :relocated } else { :unchanged }
+}
+
+// The crawler's own guess at the chance that the page has changed since it was fetched.
+pub fn Entry.suspicion(self, now: Int) -> F64 {
+  belief.chance_of_change(@belief.rate, clock.in_days(now - @fetched_at))
+}
