@@ -46,25 +46,49 @@ fn is_open_among(known: Known, families: [Family], excludes: Bool) -> Bool {
   not (excludes and known.family is some(family) and families[family].is_endless())
 }
 
-// No number of duplicates can get this address excluded.
-pub spec fn Frontier.is_safe(self, id: Int) -> Bool {
-  if @known[id].family is some(family) { @families[family].has_original }
+// The address is known, and no number of duplicates can get it excluded.
+pub spec fn Frontier.protects(self, address: Str) -> Bool {
+  @ids.get(address) is some(id)
+    and if @known[id].family is some(family) { @families[family].has_original }
 }
 
-// Nothing that was known before has been lost, put back in the rota, or made less safe.
+pub proof fn protected_is_open(frontier: Frontier, address: Str) {
+  require frontier.protects(address)
+  claim frontier.id_of(address) is some(id)
+    and frontier.known[id].address == address
+    and frontier.is_open(id, true)
+}
+
+// Every address that was known still is, and has kept its protection.
+spec fn Frontier.remembers(self, before: Frontier) -> Bool {
+  @known.size >= before.known.size
+    and (every id in 0..before.known.size { @known[id].address == before.known[id].address })
+    and every address: Text {
+      if before.protects(address) { @protects(address) }
+    }
+}
+
+// The frontier has only learned things, and nobody's turn has been put off.
 pub spec fn Frontier.builds_on(self, before: Frontier) -> Bool {
-  @known.size >= before.known.size and every id in 0..before.known.size {
-    @known[id].address == before.known[id].address
-      and @known[id].last_visit == before.known[id].last_visit
-      and @longest_wait(id) == before.longest_wait(id)
-      and (@is_safe(id) or not before.is_safe(id))
-  }
+  @remembers(before)
+    and every id in 0..before.known.size { @longest_wait(id) == before.longest_wait(id) }
+}
+
+// The turn went to `chosen`, which was open, and each other open address came closer to its own.
+pub spec fn Frontier.took_turn(self, before: Frontier, chosen: Int?, excludes: Bool) -> Bool {
+  @remembers(before)
+    and (if chosen is some(id) { 0 <= id < before.known.size and before.is_open(id, excludes) })
+    and every id in 0..before.known.size {
+      if before.is_open(id, excludes) {
+        chosen is some(other) and (other == id or @longest_wait(id) < before.longest_wait(id))
+      }
+    }
 }
 
 // Returns the address's id, whether or not it's new.
 pub fn Frontier.add(edit self, address: Str) -> Size {
   claim @builds_on(old self)
-  claim result < @known.size and @known[result].address == address
+  claim @id_of(address) == result
 
   if @ids.get(address) is some(id) { return id }
   var family: Size? = none
@@ -97,13 +121,14 @@ pub fn Frontier.add_link(edit self, address: Str) {
   _ = @add(address)
 }
 
-// Adds the address that a page gave as its own.
-pub fn Frontier.add_home(edit self, address: Str) {
+// Adds an address that the site gave as a page's own, and returns its id.
+pub fn Frontier.add_home(edit self, address: Str) -> Size {
   claim @builds_on(old self)
-  claim any id in 0..@known.size { @known[id].address == address and @is_safe(id) }
+  claim @protects(address)
 
   id = @add(address)
   if @known[id].family is some(family) { @families[family].has_original = true }
+  id
 }
 
 // Notes that the address showed a page that lives elsewhere. Each address counts once.
@@ -120,20 +145,8 @@ pub fn Frontier.first_unvisited(self, excludes: Bool) -> Size? {
 }
 
 pub fn Frontier.take_turn(edit self, favorite: Int?, excludes: Bool, now: Int) -> Turn? {
-  claim @known.size == old @known.size and @families == old @families
-  claim if result is some(turn) {
-    0 <= turn.id < @known.size and @is_open(turn.id, excludes) and @known[turn.id].last_visit == now
-  }
-
-  claim every id in 0..@known.size {
-    @known[id].address == old @known[id].address and @known[id].family == old @known[id].family
-  }
-
-  claim every id in 0..@known.size {
-    if old @is_open(id, excludes) {
-      result is some(turn) and (turn.id == id or @longest_wait(id) < old @longest_wait(id))
-    }
-  }
+  claim @took_turn(old self, result?.id, excludes)
+  claim if result is some(turn) { not turn.is_favorite or turn.id == favorite }
 
   turn = try @rota.take_turn(favorite, id => is_open_among(@known[id], @families, excludes))
   @known[turn.id].last_visit = now

@@ -26,7 +26,7 @@ test "one address that's fetched again and again is one duplicate" {
 
 test "a family opens again if a page turns out to live in it" {
   var frontier = with_duplicates(30)
-  frontier.add_home("/news?month=99")
+  _ = frontier.add_home("/news?month=99")
   expect frontier.is_open(1, true)
 }
 
@@ -41,6 +41,6 @@ test "links stop being followed into a full family, but a page's own address is 
   var frontier = Frontier()
   for month in 0..500 { frontier.add_link("/news?month={month}") }
   expect frontier.known.size == 400
-  frontier.add_home("/news?month=777")
+  _ = frontier.add_home("/news?month=777")
   expect frontier.id_of("/news?month=777") == 400
 }

@@ -20,14 +20,17 @@ pub type Index { pub readonly entries: Map<Size, Entry> }
 
 pub fn Index.new() -> Index { Index { entries: Map() } }
 
+// The fetched page's entry is now what was fetched, and every other page's is as it was.
+pub spec fn Index.stored(self, before: Index, fetched: Fetched, now: Int) -> Bool {
+  @entries.get(fetched.page) is some(entry)
+    and (entry.address, entry.revision, entry.fetched_at) == (fetched.home, fetched.revision, now)
+    and every page: Size {
+      page == fetched.page or identical(@entries.get(page), before.entries.get(page))
+    }
+}
+
 pub fn Index.store(edit self, fetched: Fetched, now: Int) -> Update {
-  claim @entries.get(fetched.page) is some(entry)
-    and entry.address == fetched.home
-    and entry.revision == fetched.revision
-    and entry.fetched_at == now
-  claim every page: Size {
-    page == fetched.page or identical(@entries.get(page), old @entries.get(page))
-  }
+  claim @stored(old self, fetched, now)
 
   if edit @entries.get(fetched.page) is some(entry) { return entry.refresh(fetched, now) }
   @entries[fetched.page] = Entry {

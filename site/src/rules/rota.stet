@@ -40,6 +40,7 @@ pub fn Rota.join(edit self) {
 pub fn Rota.take_turn(edit self, favorite: Int?, is_open: fn(Int) -> Bool) -> Turn? {
   claim @size() == old @size()
   claim if result is some(turn) { 0 <= turn.id < @size() and is_open(turn.id) }
+  claim if result is some(turn) { not turn.is_favorite or turn.id == favorite }
 
   // Each open id either gets this turn or comes closer to its own.
   claim every id in 0..@size() {

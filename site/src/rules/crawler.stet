@@ -1,0 +1,137 @@
+// The crawler: what it visits next, and what it makes of the reply. It never sees the site itself.
+import ./belief
+import ./clock
+import ./frontier { Frontier }
+import ./index { Index }
+import ./web { Fetched, Reply }
+
+// With every habit off, it goes round all of its addresses in order.
+pub data Habits {
+  learns_rates: Bool = true,
+  weighs_readers: Bool = true,
+  excludes_families: Bool = true,
+}
+
+pub const no_habits = Habits {
+  learns_rates: false,
+  weighs_readers: false,
+  excludes_families: false,
+}
+
+// At most one turn in this many goes to an address just because it has never been tried.
+const explore_every = 4
+
+pub table Reason | label: Str {
+  promising      | "Most worth a look"
+  waited_longest | "Waited longest"
+  redirected     | "Following a redirect"
+  untried        | "Never tried"
+}
+
+pub table Finding | label: Str {
+  changed         | "Changed"
+  relocated       | "New address"
+  added           | "New page"
+  unchanged       | "No change"
+  redirect        | "Redirect"
+  duplicate       | "Duplicate"
+  missing         | "Missing"
+}
+
+pub data Choice { id: Int, reason: Reason }
+
+pub type Crawler {
+  pub readonly frontier: Frontier,
+  pub readonly index: Index,
+  // How many searches a day end at each page, from the search box's own log.
+  searches: List<F64>,
+  // Addresses that a redirect pointed to, which are still to be visited.
+  leads: List<Size>,
+  turns: Int,
+}
+  // No search entry is ever cut off from further visits by the exclusion of a family.
+  claim every _, entry in @index.entries { @frontier.protects(entry.address) }
+
+pub fn Crawler.new(sitemap: [Text], take searches: List<F64>) -> Crawler {
+  claim result.index.entries.is_empty()
+
+  var frontier = Frontier()
+  for address in sitemap { _ = frontier.add(address) }
+  Crawler { frontier, index: Index(), searches, leads: [], turns: 0 }
+}
+
+// Picks the address to visit now. It's none only if no address is open.
+pub fn Crawler.choose(edit self, now: Int, habits: Habits) -> Choice? {
+  claim identical(@index, old @index)
+  claim @frontier.took_turn(old @frontier, result?.id, habits.excludes_families)
+
+  favorite = @favorite(now, habits)
+  turn = try @frontier.take_turn(favorite?.id, habits.excludes_families, now)
+  @turns += 1
+  @leads.retain(id => id != turn.id)
+  if turn.is_favorite { favorite } else { Choice { id: turn.id, reason: :waited_longest } }
+}
+
+fn Crawler.favorite(self, now: Int, habits: Habits) -> Choice? {
+  if @leads.first() is some(id) { return Choice { id, reason: :redirected } }
+  if not habits.learns_rates and not habits.weighs_readers { return none }
+  if @turns % explore_every == 0
+      and @frontier.first_unvisited(habits.excludes_families) is some(id) {
+    return Choice { id, reason: :untried }
+  }
+
+  page = try @most_promising(now, habits)
+  Choice { id: try @frontier.id_of(@index.entries[page].address), reason: :promising }
+}
+
+fn Crawler.most_promising(self, now: Int, habits: Habits) -> Size? {
+  var best: Size? = none, best_worth = 0.0
+  for page, entry in @index.entries {
+    searches = if habits.weighs_readers { @searches[page] } else { 1.0 }
+    rate = if habits.learns_rates { entry.belief.rate } else { belief.usual_rate }
+    worth = belief.worth_of_visit(searches, rate, clock.in_days(now - entry.fetched_at))
+    if worth > best_worth { (best, best_worth) = (page, worth) }
+  }
+
+  best
+}
+
+// Takes in the site's reply for the address with this id.
+pub fn Crawler.record(edit self, id: Int, reply: Reply, now: Int) -> Finding {
+  claim @frontier.builds_on(old @frontier)
+  claim match reply {
+    :found(fetched) => @index.stored(old @index, fetched, now)
+    else => identical(@index, old @index)
+  }
+
+  match reply {
+    :found(fetched) => @record_page(id, fetched, now)
+    :redirect(address) => {
+      // A redirect points at a page's own address, so a lead is never excluded.
+      lead = @frontier.add_home(address)
+      if not @leads.has(lead) { @leads.push(lead) }
+      :redirect
+    }
+    :missing => :missing
+  }
+}
+
+fn Crawler.record_page(edit self, id: Int, fetched: Fetched, now: Int) -> Finding {
+  claim @frontier.builds_on(old @frontier)
+  claim @index.stored(old @index, fetched, now)
+
+  for link in fetched.links { @frontier.add_link(link) }
+  home = @frontier.add_home(fetched.home)
+  update = @index.store(fetched, now)
+  if home != id {
+    @frontier.mark_duplicate(id)
+    return :duplicate
+  }
+
+  match update {
+    :added => :added
+    :changed => :changed
+    :relocated => :relocated
+    :unchanged => :unchanged
+  }
+}

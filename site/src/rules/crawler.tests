@@ -1,0 +1,54 @@
+import ./clock { day, hour }
+
+fn page(id: Size, home: Str, revision: Int = 0) -> Reply {
+  :found(Fetched { page: id, home, revision })
+}
+
+// Two pages, both fetched daily for ten days. The first changed each time, and the second never.
+fn busy_and_quiet(busy_searches: F64, quiet_searches: F64) -> Crawler {
+  var crawler = Crawler(["/busy", "/quiet"], [busy_searches, quiet_searches])
+  for days in 0..=10 {
+    _ = crawler.record(0, page(0, "/busy", days), days * day)
+    _ = crawler.record(1, page(1, "/quiet"), days * day)
+  }
+
+  crawler
+}
+
+test "it prefers the page that changes, unless the other has far more readers" {
+  now = 10 * day + 6 * hour
+  expect busy_and_quiet(10.0, 20.0).most_promising(now, Habits {}) == 0
+  expect busy_and_quiet(10.0, 9000.0).most_promising(now, Habits {}) == 1
+}
+
+test "a habit that's off has no say" {
+  now = 10 * day + 6 * hour
+  expect busy_and_quiet(10.0, 20.0).most_promising(now, Habits { learns_rates: false }) == 1
+  expect busy_and_quiet(10.0, 9000.0).most_promising(now, Habits { weighs_readers: false }) == 0
+}
+
+test "a redirect is followed next, and moves the entry only once its target is fetched" {
+  var crawler = Crawler(["/old", "/other"], [1.0, 1.0])
+  _ = crawler.record(0, page(0, "/old"), 0)
+  expect crawler.choose(30, no_habits) == Choice { id: 0, reason: :waited_longest }
+  expect crawler.record(0, :redirect("/new"), 30) == :redirect
+  expect crawler.index.entries[0].address == "/old"
+  expect crawler.choose(60, no_habits) == Choice { id: 2, reason: :redirected }
+  expect crawler.record(2, page(0, "/new"), 60) == :relocated
+  expect crawler.index.entries.values().map(entry => entry.address) == ["/new"]
+  expect crawler.choose(90, no_habits) == Choice { id: 1, reason: :waited_longest }
+}
+
+test "a page that's reached by another address is a duplicate, and adds no entry" {
+  var crawler = Crawler(["/news"], [1.0])
+  front = Fetched { page: 0, home: "/news", revision: 0, links: ["/news?month=1"] }
+  expect crawler.record(0, :found(front), 0) == :added
+  expect crawler.record(1, :found(front), 30) == :duplicate
+  expect crawler.index.entries.size == 1 and crawler.frontier.families[0].duplicates == 1
+}
+
+test "a missing page adds no entry, and a crawler with no addresses has nothing to choose" {
+  var crawler = Crawler(["/gone"], []), empty = Crawler([], [])
+  expect crawler.record(0, :missing, 0) == :missing and crawler.index.entries.is_empty()
+  expect empty.choose(0, Habits {}) is none
+}
