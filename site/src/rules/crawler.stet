@@ -99,10 +99,7 @@ fn Crawler.most_promising(self, now: Int, habits: Habits) -> Size? {
 // Takes in the site's reply for the address with this id.
 pub fn Crawler.record(edit self, id: Int, reply: Reply, now: Int) -> Finding {
   claim @frontier.builds_on(old @frontier)
-  claim match reply {
-    :found(fetched) => @index.stored(old @index, fetched, now)
-    else => identical(@index, old @index)
-  }
+  claim @index.took_in(old @index, reply, now)
 
   match reply {
     :found(fetched) => @record_page(id, fetched, now)

@@ -1,7 +1,7 @@
 // The search index, and what the crawler has learned about each page in it.
 import ./belief { Belief }
 import ./clock
-import ./web { Fetched }
+import ./web { Fetched, Reply }
 
 pub data Entry {
   address: Text,
@@ -27,6 +27,10 @@ pub spec fn Index.stored(self, before: Index, fetched: Fetched, now: Int) -> Boo
     and every page: Size {
       page == fetched.page or identical(@entries.get(page), before.entries.get(page))
     }
+}
+
+pub spec fn Index.took_in(self, before: Index, reply: Reply, now: Int) -> Bool {
+  if reply is :found(fetched) { @stored(before, fetched, now) } else { identical(self, before) }
 }
 
 pub fn Index.store(edit self, fetched: Fetched, now: Int) -> Update {

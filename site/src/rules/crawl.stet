@@ -1,0 +1,65 @@
+// A crawler at work on the site. This is the only place where the two meet.
+import ./clock { day, tick }
+import ./crawler { Choice, Crawler, Finding, Habits, Reason }
+import ./docs { Docs }
+import ./pacer { Budget, Pacer }
+import ./routes { Routes }
+
+// `id` is the address's, and `page` is the page that came back, if one did.
+pub data Visit { key at: Int, id: Int, page: Size?, reason: Reason, finding: Finding }
+
+// `log` has the last day's visits, oldest first.
+pub type Crawl { pub readonly crawler: Crawler, pub readonly log: Deque<Visit>, pacer: Pacer }
+
+pub fn Crawl.new(docs: Docs, now: Int) -> Crawl {
+  claim result.crawler.index.entries.is_empty()
+
+  crawler = Crawler(docs.sitemap(), docs.pages.map(page => F64(page.searches)))
+  Crawl { crawler, log: Deque(), pacer: Pacer(now) }
+}
+
+// Each search entry's address leads to the page that the entry is for.
+pub spec fn Crawl.agrees_with(self, routes: Routes) -> Bool {
+  every page, entry in @crawler.index.entries { routes.page_at(entry.address) == page }
+}
+
+// The address is nearer its turn in the rota, or as near and the next visit is nearer. Neither
+// measure can fall below zero, so this can't go on forever.
+spec fn Crawl.is_nearer(self, before: Crawl, id: Int, now: Int) -> Bool {
+  (wait, wait_before) =
+    (@crawler.frontier.longest_wait(id), before.crawler.frontier.longest_wait(id))
+  wait < wait_before
+    or wait == wait_before and @pacer.most_refusals(now + tick) < before.pacer.most_refusals(now)
+}
+
+// Runs one tick, in which there may be a visit.
+pub fn Crawl.advance(edit self, docs: Docs, now: Int, budget: Budget, habits: Habits) {
+  // The site is asked for one address at most, and only with the pacer's leave.
+  claim Docs.fetch.calls.size <= 1
+  claim before Docs.fetch(_, _) { Pacer.admit(now: now) returned true }
+
+  // A search entry changes only when its page has been fetched, and then to what was fetched.
+  claim if Docs.fetch never called { identical(@crawler.index, old @crawler.index) }
+  claim every Docs.fetch(_, _) returned reply {
+    @crawler.index.took_in(old @crawler.index, reply, now)
+  }
+
+  // Each address that isn't excluded is either fetched or comes nearer to being fetched.
+  claim every id, known in old @crawler.frontier.known {
+    if old @crawler.frontier.is_open(id, habits.excludes_families) {
+      Docs.fetch(address: known.address) called or @is_nearer(old self, id, now)
+    }
+  }
+
+  claim if old @agrees_with(docs.routes) { @agrees_with(docs.routes) }
+
+  if @log.first() is some(oldest) and oldest.at <= now - day { @log.pop_front() }
+  if not @pacer.admit(now, budget) { return }
+  Choice { id, reason } = @crawler.choose(now, habits) else return
+  reply = docs.fetch(@crawler.frontier.known[id].address)
+  finding = @crawler.record(id, reply, now)
+  page: Size? = if reply is :found(fetched) { fetched.page } else { none }
+  @log.push_back(Visit { at: now, id, page, reason, finding })
+}
+
+pub fn Crawl.visits_since(self, time: Int) -> Int { @log.count(visit => visit.at > time) }
