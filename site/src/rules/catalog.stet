@@ -67,8 +67,8 @@ pub fn make_pages(edit rng: Rng, topic_count: Size) -> List<Page> {
 // edited more, but only loosely.
 fn make_page(edit rng: Rng, section: Section, title: Str, slug: Str, appeal: F64) -> Page {
   fame = rng.normal()
-  searches = 3 + (12.0 * appeal * section.appeal * (1.25 * fame).exp()).to_int_clamped(0, 2500)
-  rate = (0.35 * fame + 1.4 * rng.normal()).exp() / section.quiet_days
+  searches = 3 + (8.0 * appeal * section.appeal * (1.6 * fame).exp()).to_int_clamped(0, 2500)
+  rate = (0.25 * fame + 1.3 * rng.normal()).exp() / section.quiet_days
   Page { title, slug, section, searches, changes_per_day: rate.clamp(slowest_rate, fastest_rate) }
 }
 

@@ -24,7 +24,20 @@ pub table Release | label: Str | share: F64 {
   major           | "Major"    | 0.6
 }
 
+pub data Version { major: Int, minor: Int = 0, patch: Int = 0 }
+
+pub fn Version.text(self) -> Text { "v{@major}.{@minor}.{@patch}" }
+
+pub fn Version.after(self, release: Release) -> Version {
+  match release {
+    :patch => Version { ..self, patch: @patch + 1 }
+    :minor => Version { major: @major, minor: @minor + 1 }
+    :major => Version { major: @major + 1 }
+  }
+}
+
 pub type Docs {
+  pub readonly version: Version,
   pub readonly pages: List<Page>,
   pub readonly routes: Routes,
   pub readonly revisions: List<Int>,
@@ -46,6 +59,7 @@ pub fn Docs.new(seed: Int, topic_count: Size, now: Int) -> Docs {
   })
 
   Docs {
+    version: Version { major: 4, minor: 2 },
     routes: Routes(pages),
     revisions: List.filled(pages.size, 0),
     widgets: [],
@@ -120,6 +134,7 @@ pub fn Docs.rewrite(edit self, page: Size) { @revisions[page] += 1 }
 
 // Returns how many pages it rewrote.
 pub fn Docs.publish(edit self, release: Release) -> Int {
+  @version = @version.after(release)
   var count = 0
   for page in 0..@pages.size {
     if @pages[page].section != :archive and @rng.chance(release.share) {

@@ -58,3 +58,13 @@ test "a release rewrites about its share of the pages, and leaves the archive al
   expect count == docs.revisions.sum() and 470 < count < 590
   for id, page in docs.pages { expect page.section != :archive or docs.revisions[id] == 0 }
 }
+
+test "each release takes the next version number" {
+  var docs = small_docs()
+  versions = [Release.patch, :minor, :patch, :major].map(release => {
+    _ = docs.publish(release)
+    docs.version.text()
+  })
+
+  expect versions == ["v4.2.1", "v4.3.0", "v4.3.1", "v5.0.0"]
+}

@@ -1,0 +1,120 @@
+import ./freshness
+
+fn run(edit world: World, seconds: Int) { world.advance(seconds / tick) }
+
+// The mean outdated share on the full site, over the second and third weeks.
+fn settled_share(habits: Habits, budget: Budget = first_budget) -> F64 {
+  var world = World(1)
+  world.set_habits(habits)
+  world.set_budget(budget)
+  run(edit world, 21 * day)
+  world.history.samples.sum(sample => sample.ours) / F64(world.history.samples.size)
+}
+
+test "the new crawler halves the outdated share, and each of its habits helps" {
+  set_time_limit(120s)
+  best = settled_share(Habits {})
+  expect best * 2.0 < settled_share(no_habits)
+  expect best < settled_share(Habits { learns_rates: false })
+  expect best < settled_share(Habits { weighs_readers: false })
+  expect best < settled_share(Habits { excludes_families: false })
+}
+
+test "a larger budget keeps more searches fresh" {
+  set_time_limit(120s)
+  expect settled_share(Habits {}, budget: 60) * 2.0 < settled_share(Habits {}, budget: 10)
+}
+
+test "with no habits, ours does just what the old crawler does" {
+  var world = World(1, topic_count: 2)
+  world.set_habits(no_habits)
+  world.move(:api)
+  run(edit world, 2 * day)
+  expect world.ours.log == world.rival.log
+}
+
+fn visits_duplicates_after(crawl: Crawl, time: Int) -> Bool {
+  crawl.crawler.frontier.known.any(
+    known => known.is_duplicate and known.last_visit is some(at) and at > time
+  )
+}
+
+test "it excludes each widget's family, and keeps the error pages even when they move" {
+  var world = World(1)
+  world.move(:errors)
+  run(edit world, 3 * day)
+  expect world.ours.crawler.frontier.families
+      .map(family => (family.name, family.is_endless()))
+      .sorted()
+    == [
+      ("/api/index?sort=*", true),
+      ("/changelog/index?month=*", true),
+      ("/errors/show?code=*", false),
+      ("/problems/show?code=*", false),
+      ("/start/index?session=*", true),
+    ]
+
+  // The old crawler meets its duplicates in bunches, once in each round of about five days.
+  run(edit world, 6 * day)
+  expect visits_duplicates_after(world.rival, 3 * day)
+  expect not visits_duplicates_after(world.ours, 3 * day)
+}
+
+test "on the smallest budget, even the least-read page gets its turn" {
+  var world = World(1, topic_count: 2)
+  world.set_budget(5)
+  run(edit world, 7 * day)
+  frontier = world.ours.crawler.frontier
+  for id, known in frontier.known {
+    if known.family is none { expect known.last_visit is some(time) and time > 0 }
+  }
+}
+
+type Step =
+  | wait(Hours)
+  | publish(Release)
+  | move(Section)
+  | add_widget
+  | budget(Budget)
+  | habits(Habits)
+
+type Hours = Int where 0 <= it <= 4
+
+// Follows an address as a reader's browser would, and returns the address that it ends at.
+fn landing(docs: Docs, address: Str) -> Text {
+  match docs.fetch(address) {
+    :found(fetched) => fetched.home
+    :redirect(target) => target
+    :missing => panic("{address} is in the index, but leads nowhere")
+  }
+}
+
+const small_world = World(1, topic_count: 1)
+
+test "whatever the maintainer does, the rules hold and the index catches up" (steps: List<Step>) {
+  set_time_limit(120s)
+  var world = small_world
+  for step in steps {
+    match step {
+      :wait(hours) => run(edit world, hours * hour)
+      :publish(release) => _ = world.publish(release)
+      :move(section) => world.move(section)
+      :add_widget => world.add_widget()
+      :budget(budget) => world.set_budget(budget)
+      :habits(habits) => world.set_habits(habits)
+    }
+
+    entries = world.ours.crawler.index.entries.values()
+    expect entries.size == 68
+    expect Set.of(entries.map(entry => landing(world.docs, entry.address))).size == 68
+    log = world.ours.log
+    for i in 1..log.size { expect log[i].at - log[i - 1].at >= 30 }
+  }
+
+  revisions = copy world.docs.revisions
+  world.set_habits(Habits {})
+  world.set_budget(120)
+  run(edit world, day)
+  expect freshness.tally(world.docs, world.ours.crawler.index).old_links == 0
+  for page, entry in world.ours.crawler.index.entries { expect entry.revision >= revisions[page] }
+}
