@@ -1,0 +1,44 @@
+// Page tests keep a twin of the page's world, and work out from it what the page should show.
+import test_tabs { BrowserTab, css, open_tab }
+import ./rules/crawl { Crawl }
+import ./rules/world { World }
+
+pub const ticks_a_day = 8640
+
+pub fn open_paused() -> BrowserTab {
+  tab = open_tab("/")
+  tab.click("Pause")
+  tab
+}
+
+pub fn twin_after(days: Int) -> World {
+  var world = World(1)
+  world.advance(days * ticks_a_day)
+  world
+}
+
+pub fn text_of(tab: BrowserTab, selector: Str) -> Text { tab.texts(css(selector)).join(" | ") }
+
+// This asks the site itself about the page's entry, and shares no code with the console's tally.
+pub fn is_outdated(world: World, crawl: Crawl, page: Size) -> Bool {
+  entry = crawl.crawler.index.entries[page]
+  not (world.docs.fetch(entry.address) is :found(fetched) and fetched.revision == entry.revision)
+}
+
+pub fn outdated_searches(world: World, crawl: Crawl) -> Int {
+  var count = 0
+  for id, page in world.docs.pages {
+    if is_outdated(world, crawl, id) { count += page.searches }
+  }
+
+  count
+}
+
+pub fn outdated_percent(world: World, crawl: Crawl) -> F64 {
+  100.0 * F64(outdated_searches(world, crawl)) / F64(world.docs.pages.sum(page => page.searches))
+}
+
+pub fn expect_score(tab: BrowserTab, world: World) {
+  expect text_of(tab, "#our-share") == "{outdated_percent(world, world.ours).to_fixed(1)}%"
+  expect text_of(tab, "#rival-share") == "{outdated_percent(world, world.rival).to_fixed(1)}%"
+}
