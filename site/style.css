@@ -16,7 +16,7 @@
   --mono: ui-monospace, "SF Mono", Menlo, Consolas, "Liberation Mono", monospace;
 }
 
-body { background: var(--ground) }
+body { --background: var(--ground); background: var(--ground) }
 
 h2 { margin: 0; font-size: 1.05rem }
 h3 { margin: 0; font-size: 0.9rem }

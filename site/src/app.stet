@@ -3,12 +3,14 @@
 import widgets/dialog
 import widgets/tooltips
 import ./views/score { Score }
+import ./views/site_map { SiteMap }
 import ./views/top_bar { TopBar }
 
 view Page() {
   <main class="console dark">
     <TopBar/>
     <Score/>
+    <SiteMap/>
     <dialog.ConfirmDialog/>
     <tooltips.Tooltips/>
   </main>

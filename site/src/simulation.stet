@@ -1,6 +1,7 @@
 // The running world, and all that the page can do to it.
 import ./rules/clock { day, hour, minute, tick }
 import ./rules/freshness
+import ./rules/treemap
 import ./rules/world { World }
 
 // Everyone gets the same site, so two runs can be compared.
@@ -16,6 +17,12 @@ pub table Speed | label: Str | hint: Str             | pace: Int {
 pub var world = World(seed)
 pub var speed = Speed.steady
 pub var is_running = not Window.matches_media("(prefers-reduced-motion: reduce)")
+
+// The pages and their readers never change, so they're laid out once.
+pub var layout = treemap.lay_out(@world.docs.pages)
+
+// The page that's being looked at. At first it's the one that's searched for most.
+pub var selected = most_searched(@world)
 
 pub live ours = freshness.tally(@world.docs, @world.ours.crawler.index)
 pub live rival = freshness.tally(@world.docs, @world.rival.crawler.index)
@@ -43,3 +50,11 @@ pub fn set_speed(choice: Speed) { @speed = choice }
 pub fn skip_a_day() { @world.advance(day / tick) }
 
 pub fn start_over() { @world = World(seed) }
+
+pub fn select(page: Size) { @selected = page }
+
+fn most_searched(world: World) -> Size {
+  pages = world.docs.pages
+  List.filled_by(pages.size, id => id).max_by(id => pages[id].searches)
+    else panic("a site has pages")
+}

@@ -7,6 +7,9 @@ pub const candidates = 12
 // In changes a day, each twice the last: from one in 256 days to eight a day.
 pub const rates: List<F64> = List.filled_by(candidates, i => F64(i - 8).exp2())
 
+// Where a rate lies among those, from 0 at the slowest to 1 at the fastest.
+pub fn position_of(rate: F64) -> F64 { (rate / rates[0]).log2() / F64(candidates - 1) }
+
 // Before any visit, about once in 16 days is likeliest.
 const prior: List<F64> = normalized(rates.map(rate => (-(rate.log2() + 4.0).powi(2) / 12.0).exp()))
 

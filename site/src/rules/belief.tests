@@ -45,3 +45,5 @@ test "a page that hardly changes and one that never rests are both worth less th
   between = worth_of_visit(100.0, 0.5, 2.0)
   expect worth_of_visit(100.0, 0.01, 2.0) < between and worth_of_visit(100.0, 8.0, 2.0) < between
 }
+
+expect [1.0 / 256.0, 1.0, 8.0].map(position_of) == [0.0, 8.0 / 11.0, 1.0]

@@ -3,7 +3,7 @@
 import ./catalog { Page, Section }
 
 pub const width = 1000.0
-pub const height = 520.0
+pub const height = 640.0
 
 pub data Rect { x: F64, y: F64, width: F64, height: F64 }
 

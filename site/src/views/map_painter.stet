@@ -1,0 +1,64 @@
+// Paints the map's tiles, and a ripple for each recent visit.
+import browser
+import math { tau }
+import ../rules/catalog { Page }
+import ../rules/crawl { Visit }
+import ../rules/lens { Color }
+import ../rules/treemap { Layout, Rect }
+
+// The canvas has this many pixels for each unit of the layout.
+pub const scale = 2.0
+
+const gap = 0.9
+const gap_color = "#0a1116"
+const most_ripples = 40
+
+pub fn paint_tiles(pen: CanvasRenderingContext2D, layout: Layout, pages: [Page], colors: [Color]) {
+  pen.set_transform(scale, 0, 0, scale, 0, 0)
+  pen.fill_style = gap_color
+  pen.fill_rect(0, 0, treemap.width, treemap.height)
+  pen.font = "12px system-ui, sans-serif"
+  for page, tile in layout.tiles {
+    pen.fill_style = colors[page].css()
+    pen.fill_rect(tile.x, tile.y, tile.width - gap, tile.height - gap)
+    if tile.width > 64.0 and tile.height > 52.0 {
+      paint_title(pen, tile, pages[page].title, colors[page])
+    }
+  }
+
+  pen.stroke_style = gap_color
+  pen.line_width = 4
+  for section in layout.sections {
+    pen.stroke_rect(section.x, section.y, section.width, section.height)
+  }
+}
+
+fn paint_title(pen: CanvasRenderingContext2D, tile: Rect, title: Str, ground: Color) {
+  pen.fill_style = if ground.is_light() { "rgb(0 0 0 / 0.8)" } else { "rgb(255 255 255 / 0.7)" }
+  for row, word in title.split(' ').list() {
+    baseline = 17.0 + 13.0 * F64(row)
+    if baseline < tile.height - 4.0 {
+      pen.fill_text(word, tile.x + 6.0, tile.y + baseline, tile.width - 12.0)
+    }
+  }
+}
+
+// A ripple fades over `life` simulated seconds.
+pub fn paint_ripples(
+  pen: CanvasRenderingContext2D,
+  layout: Layout,
+  visits: Deque<Visit>,
+  now: Int,
+  life: Int,
+) {
+  pen.line_width = 1.5
+  for i in max(visits.size - most_ripples, 0)..visits.size {
+    tile = layout.tiles[visits[i].page else continue]
+    age = F64(now - visits[i].at) / F64(life)
+    if age >= 1.0 { continue }
+    pen.stroke_style = "rgb(225 255 250 / {0.9 * (1.0 - age)})"
+    pen.begin_path()
+    pen.arc(tile.x + tile.width / 2.0, tile.y + tile.height / 2.0, 3.0 + 11.0 * age, 0, tau)
+    pen.stroke()
+  }
+}

@@ -1,0 +1,21 @@
+section { grid-area: map; gap: 0.5rem; padding-top: 0.4rem }
+.lens { display: grid; gap: 0.5rem; margin: 0; padding: 0 }
+
+.tiles { position: relative; width: 100% }
+canvas { display: block; width: 100%; height: auto; border-radius: 4px; cursor: crosshair }
+
+.section, .selected, .hovered { position: absolute; pointer-events: none }
+.section { display: flex; align-items: end; overflow: hidden }
+.section span {
+  margin: 0.25rem;
+  padding: 0 0.35rem;
+  border-radius: 4px;
+  background: rgb(10 17 22 / 0.82);
+  font-family: var(--mono);
+  font-size: 0.72rem;
+  white-space: nowrap;
+}
+
+.selected { outline: 2px solid white; outline-offset: -1px; box-shadow: inset 0 0 0 1px white }
+.hovered { outline: 1px solid white }
+.pointed strong { color: var(--foreground) }
