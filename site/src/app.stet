@@ -1,7 +1,9 @@
 // A console over a documentation crawler. The rules are in rules/, the state is in simulation.stet,
 // and the parts of the screen are in views/.
 import widgets/dialog
+import widgets/toasts
 import widgets/tooltips
+import ./views/desk { Desk }
 import ./views/score { Score }
 import ./views/site_map { SiteMap }
 import ./views/top_bar { TopBar }
@@ -11,7 +13,9 @@ view Page() {
     <TopBar/>
     <Score/>
     <SiteMap/>
+    <Desk/>
     <dialog.ConfirmDialog/>
+    <toasts.ToastList/>
     <tooltips.Tooltips/>
   </main>
 }

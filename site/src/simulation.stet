@@ -1,7 +1,13 @@
 // The running world, and all that the page can do to it.
+import widgets/toasts
+import ./rules/catalog { Section }
 import ./rules/clock { day, hour, minute, tick }
+import ./rules/crawler { Habits }
+import ./rules/docs { Release }
 import ./rules/freshness
+import ./rules/pacer { Budget }
 import ./rules/treemap
+import ./rules/wording
 import ./rules/world { World }
 
 // Everyone gets the same site, so two runs can be compared.
@@ -50,6 +56,29 @@ pub fn set_speed(choice: Speed) { @speed = choice }
 pub fn skip_a_day() { @world.advance(day / tick) }
 
 pub fn start_over() { @world = World(seed) }
+
+pub fn publish(release: Release) {
+  count = @world.publish(release)
+  toasts.show(
+    "{@world.docs.version.text()} rewrote {wording.pages(count)}. Nobody told the crawler."
+  )
+}
+
+pub fn move(section: Section) {
+  from = Text(@world.docs.folder(section))
+  @world.move(section)
+  toasts.show("{from} now redirects to {@world.docs.folder(section)}.")
+}
+
+pub fn add_widget() {
+  widget = @world.docs.next_widget() else return
+  @world.add_widget()
+  toasts.show("The {widget.label} is live, and each of its links leads to five more.")
+}
+
+pub fn set_budget(budget: Budget) { @world.set_budget(budget) }
+
+pub fn set_habits(habits: Habits) { @world.set_habits(habits) }
 
 pub fn select(page: Size) { @selected = page }
 

@@ -1,0 +1,146 @@
+// What the maintainer can do: change the site, and set up the crawler.
+import ../rules/catalog { Section }
+import ../rules/clock { hour }
+import ../rules/crawler { Habits }
+import ../rules/docs { Release }
+import ../rules/pacer { allowed_per_hour, least_budget, most_budget }
+import ../simulation
+
+pub view Desk() {
+  <div class="desk">
+    <section class="panel" aria-labelledby="site-title">
+      <h2 id="site-title">"Change the site"</h2>
+      <Releases/>
+      <Moves/>
+      <Widgets/>
+    </section>
+    <section class="panel" aria-labelledby="crawler-title">
+      <h2 id="crawler-title">"Tune the crawler"</h2>
+      <Budget/>
+      <HabitSwitches habits={simulation.world.habits}/>
+    </section>
+  </div>
+}
+
+view Releases() {
+  <div class="task" role="group" aria-labelledby="release-title">
+    <h3 id="release-title">"Publish a release"</h3>
+    <div class="releases">
+      for release in Release.all {
+        <button
+          aria-label="Publish a {release.name} release"
+          data-tip="Rewrites about {(release.share * 100.0).to_fixed(0)}% of the pages outside the archive"
+          on.click={simulation.publish(release)}
+        >
+          {release.label}
+          <small>{simulation.world.docs.version.after(release).text()}</small>
+        </button>
+      }
+    </div>
+  </div>
+}
+
+view Moves() {
+  var section = Section.guides
+
+  <div class="task">
+    <h3><label for="moved">"Move a section"</label></h3>
+    <select id="moved" value={edit @section}>
+      for choice in Section.all {
+        <option value={choice.name}>{choice.label}</option>
+      }
+    </select>
+    <button on.click={simulation.move(@section)}>
+      "Move {simulation.world.docs.folder(@section)} to {simulation.world.docs.next_folder(@section)}"
+    </button>
+  </div>
+}
+
+view Widgets() {
+  live next = simulation.world.docs.next_widget()
+
+  <div class="task">
+    <h3>"Set a trap"</h3>
+    <button disabled={@next is none} on.click={simulation.add_widget()}>
+      if @next is some(widget) { "Add a {widget.label}" } else { "Every widget is live" }
+    </button>
+    <p class="note">"A widget gives one page endless addresses. Will the crawler notice?"</p>
+  </div>
+}
+
+view Budget() {
+  live budget = simulation.world.budget
+  live last_hour = simulation.world.ours.visits_since(simulation.world.now - hour)
+
+  <div class="task">
+    <h3 class="budget-title">
+      <label for="budget">"Visit budget"</label>
+      <span id="budget-figure">"{@budget} an hour"</span>
+    </h3>
+    <input
+      id="budget"
+      type="range"
+      min={least_budget}
+      max={most_budget}
+      step="5"
+      value={@budget}
+      on.input={simulation.set_budget(value)}
+    />
+    <div class="gauge" aria-hidden="true">
+      <div class="used" style.width="{along_slider(@last_hour)}%"></div>
+      <div class="forbidden" style.left="{along_slider(allowed_per_hour)}%"></div>
+    </div>
+    <p class="note" class.capped={@budget > allowed_per_hour} id="rate">
+      "{@last_hour.with_noun("visit", "visits")} in the last hour. "
+      if @budget > allowed_per_hour {
+        "The site allows only {allowed_per_hour}, so the rest go unspent."
+      } else {
+        "The site allows {allowed_per_hour}, one every {pacer.crawl_delay} seconds."
+      }
+    </p>
+  </div>
+}
+
+fn along_slider(visits: Int) -> F64 {
+  100.0 * F64(max(visits - least_budget, 0)) / F64(most_budget - least_budget)
+}
+
+view HabitSwitches(habits: Habits) {
+  <div class="task">
+    <Habit
+      label="Learn change rates"
+      hint="Come back sooner to pages that keep changing."
+      is_on={habits.learns_rates}
+      on.switch={simulation.set_habits(Habits { ..simulation.world.habits, learns_rates: value })}
+    />
+    <Habit
+      label="Weigh by readers"
+      hint="Guard the pages that most searches end at."
+      is_on={habits.weighs_readers}
+      on.switch={simulation.set_habits(Habits { ..simulation.world.habits, weighs_readers: value })}
+    />
+    <Habit
+      label="Exclude endless families"
+      hint="Give up on addresses that only show duplicates."
+      is_on={habits.excludes_families}
+      on.switch={simulation.set_habits(Habits {
+        ..simulation.world.habits,
+        excludes_families: value,
+      })}
+    />
+    <p class="note">"With all three off, it behaves like the old crawler."</p>
+  </div>
+}
+
+view Habit(label: Str, hint: Str, is_on: Bool, on.switch: Bool) {
+  <label class="habit">
+    <span>{label}<small class="note">{hint}</small></span>
+    <input
+      type="checkbox"
+      role="switch"
+      aria-label={label}
+      checked={is_on}
+      on.change={on.switch(checked)}
+    />
+  </label>
+}

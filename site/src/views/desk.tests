@@ -1,0 +1,94 @@
+import test_tabs { css }
+import ../helpers { expect_score, open_paused, outdated_percent, text_of, ticks_a_day, twin_after }
+
+with test_tabs
+
+test "a release makes searches outdated at once, and the crawler then catches up" {
+  tab = open_paused()
+  var twin = twin_after(0)
+  tab.click("Publish a major release")
+  count = twin.publish(:major)
+  expect tab.is_visible("v5.0.0 rewrote {count.with_commas()} pages. Nobody told the crawler.")
+  expect text_of(tab, ".releases small") == "v5.0.1 | v5.1.0 | v6.0.0"
+  expect_score(tab, twin)
+  expect outdated_percent(twin, twin.ours) > 55.0
+
+  tab.click("Skip a day")
+  twin.advance(ticks_a_day)
+  expect_score(tab, twin)
+  expect outdated_percent(twin, twin.ours) < 30.0
+}
+
+test "a moved section's results are old links, until it's moved back" {
+  tab = open_paused()
+  var twin = twin_after(0)
+  before = outdated_percent(twin, twin.ours)
+  tab.type("Move a section", "api")
+  tab.click("Move /api to /reference")
+  twin.move(:api)
+  expect tab.is_visible("/api now redirects to /reference.")
+  expect tab.texts(css(".section")).has("/reference")
+  expect_score(tab, twin)
+  rise = outdated_percent(twin, twin.ours) - before
+  expect tab.texts(css(".key"))[1..]
+    == ["Old answer {before.to_fixed(1)}%", "Old link {rise.to_fixed(1)}%"]
+
+  tab.click("Move /reference to /rest")
+  tab.click("Move /rest to /api")
+  expect_score(tab, twin_after(0))
+}
+
+test "the budget is spent in full, but never past the site's limit" {
+  tab = open_paused()
+  tab.type("Visit budget", "60")
+  expect text_of(tab, "#budget-figure") == "60 an hour"
+  expect text_of(tab, "#rate").starts_with("30 visits in the last hour.")
+  tab.click("Skip a day")
+  expect text_of(tab, "#rate")
+    == "60 visits in the last hour. The site allows 120, one every 30 seconds."
+  tab.type("Visit budget", "150")
+  tab.click("Skip a day")
+  expect text_of(tab, "#rate")
+    == "120 visits in the last hour. The site allows only 120, so the rest go unspent."
+}
+
+test "each switch turns off its own habit" {
+  (label, habits) = each(
+    ("Learn change rates", Habits { learns_rates: false }),
+    ("Weigh by readers", Habits { weighs_readers: false }),
+    ("Exclude endless families", Habits { excludes_families: false }),
+  )
+  tab = open_paused()
+  tab.click(label)
+  expect not tab.is_checked(label)
+  tab.click("Skip a day")
+  var twin = twin_after(0)
+  twin.set_habits(habits)
+  twin.advance(ticks_a_day)
+  expect_score(tab, twin)
+}
+
+test "with all three habits off, it's level with the old crawler" {
+  tab = open_paused()
+  for label in ["Learn change rates", "Weigh by readers", "Exclude endless families"] {
+    tab.click(label)
+  }
+
+  tab.click("Skip a day")
+  expect text_of(tab, "#verdict") == "The two are level."
+}
+
+test "the widgets run out, and starting over brings back the first settings" {
+  tab = open_paused()
+  for label in ["Add a tag filter", "Add a theme picker", "Add a bottomless pager"] {
+    tab.click(label)
+  }
+
+  expect tab.is_disabled("Every widget is live")
+  tab.type("Visit budget", "90")
+  tab.click("Weigh by readers")
+  tab.click("Start over")
+  tab.click("Back to day 1")
+  expect tab.value("Visit budget") == "30" and tab.is_checked("Weigh by readers")
+  expect tab.is_visible("Add a tag filter")
+}
