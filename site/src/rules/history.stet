@@ -33,6 +33,6 @@ pub fn History.add_event(edit self, at: Int, take deed: Deed) {
   @events.push(Event { at, deed })
 }
 
-pub fn History.nearest(self, time: Int) -> Sample? {
-  @samples.reversed().min_by(sample => (sample.at - time).abs())
+pub fn nearest(samples: [Sample], time: Int) -> Sample? {
+  samples.reversed().min_by(sample => (sample.at - time).abs())
 }

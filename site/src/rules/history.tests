@@ -22,10 +22,10 @@ test "a drag of the budget is one event, but two releases are two" {
 
 test "the nearest sample is the later of two that are as near" {
   var history = History()
-  expect history.nearest(0) is none
+  expect nearest(history.samples, 0) is none
   for (at, ours) in [(0, 0.1), (hour, 0.2), (hour, 0.6)] {
     history.add_sample(Sample { at, ours, rival: 0.0 })
   }
 
-  expect history.nearest(1000)?.ours == 0.1 and history.nearest(3000)?.ours == 0.6
+  expect nearest(history.samples, 1000)?.ours == 0.1 and nearest(history.samples, 3000)?.ours == 0.6
 }

@@ -1,6 +1,7 @@
 // The figure that the maintainer is watching, beside the old crawler's.
 import ../rules/wording
 import ../simulation
+import ./chart { Chart }
 
 pub view Score() {
   <section class="panel" aria-labelledby="score-title">
@@ -20,6 +21,7 @@ pub view Score() {
         {verdict(simulation.rival.outdated - simulation.ours.outdated)}
       </p>
     </div>
+    <Chart/>
   </section>
 }
 

@@ -1,0 +1,23 @@
+const samples = [
+  Sample { at: 2 * day, ours: 0.1, rival: 0.3 },
+  Sample { at: 6 * day, ours: 0.0, rival: 0.2 },
+]
+
+test "the scale fits both lines, and sixteen days" {
+  plot = Plot.fitting(samples)
+  expect plot == Plot { start: 2 * day, top: 40 }
+  expect plot.line(samples, sample => sample.ours) == "0,75 25,100"
+  expect plot.line(samples, sample => sample.rival) == "0,25 25,50"
+  expect plot.time_at(0.25) == 6 * day
+  expect plot.day_marks().map(clock.day_number) == [4, 7, 10, 13, 16]
+}
+
+test "the scale is never empty, and never passes 100%" {
+  expect Plot.fitting([]).top == 20
+  expect Plot.fitting([Sample { at: 0, ours: 1.0, rival: 0.0 }]).top == 100
+}
+
+test "of two events that are close, only the later has a label" {
+  events = [0, 3 * day, 4 * day].map(at => Event { at, deed: :habits })
+  expect [0, 1, 2].map(i => has_room_for_label(events, i)) == [true, false, true]
+}

@@ -1,0 +1,96 @@
+// The outdated share over the last two weeks, for both crawlers.
+import ../rules/clock
+import ../rules/history { Deed, Sample }
+import ../rules/plot { Plot, has_room_for_label }
+import ../rules/wording { percent }
+import ../simulation
+
+pub view Chart() {
+  // How far across the chart the pointer is, from 0 to 1.
+  var pointer: F64? = none
+
+  // The lines run on from the last hourly sample to this moment.
+  live latest = Sample {
+    at: simulation.world.now,
+    ours: simulation.ours.share(),
+    rival: simulation.rival.share(),
+  }
+
+  live samples = simulation.world.history.samples + [@latest]
+  live plot = Plot.fitting(@samples)
+  live our_line = @plot.line(@samples, sample => sample.ours)
+
+  <div class="chart">
+    <div
+      class="plot"
+      id="plot"
+      on.pointermove={@pointer = event.x / event.width}
+      on.pointerleave={@pointer = none}
+    >
+      <Axes plot={@plot}/>
+      <svg
+        viewBox="0 0 100 100"
+        preserveAspectRatio="none"
+        role="img"
+        aria-label="The outdated share over the last two weeks"
+      >
+        <polygon points="0,100 {@our_line} {@plot.x(@latest.at)},100"/>
+        <polyline class="rival" points={@plot.line(@samples, sample => sample.rival)}/>
+        <polyline class="ours" points={@our_line}/>
+      </svg>
+      <Flags plot={@plot}/>
+      <Dots plot={@plot} sample={@latest}/>
+      if @pointer is some(part) and history.nearest(@samples, @plot.time_at(part)) is some(sample) {
+        <Readout plot={@plot} sample={sample}/>
+      }
+    </div>
+  </div>
+}
+
+view Axes(plot: Plot) {
+  for share in [0, plot.top / 2, plot.top] {
+    <div class="level" style.top="{plot.y(F64(share) / 100.0)}%"><span>"{share}%"</span></div>
+  }
+  for time in plot.day_marks() {
+    <span class="day" style.left="{plot.x(time)}%">"Day {clock.day_number(time)}"</span>
+  }
+}
+
+view Flags(plot: Plot) {
+  live events = simulation.world.history.events
+
+  for i, happening in @events key i {
+    <div
+      class="flag"
+      style.left="{plot.x(happening.at)}%"
+      data-tip="{label(happening.deed)} · {clock.stamp(happening.at)}"
+    >
+      if has_room_for_label(@events, i) { <span>{label(happening.deed)}</span> }
+    </div>
+  }
+}
+
+fn label(deed: Deed) -> Text {
+  match deed {
+    :takeover => "Takeover"
+    :release(version) => version
+    :move(section) => "Moved {section.name}"
+    :widget(_) => "Widget"
+    :budget(visits) => "{visits} an hour"
+    :habits => "Habits"
+  }
+}
+
+view Dots(plot: Plot, sample: Sample) {
+  <i class="rival" style.left="{plot.x(sample.at)}%" style.top="{plot.y(sample.rival)}%"></i>
+  <i class="ours" style.left="{plot.x(sample.at)}%" style.top="{plot.y(sample.ours)}%"></i>
+}
+
+view Readout(plot: Plot, sample: Sample) {
+  <Dots plot={plot} sample={sample}/>
+  <div class="readout" class.flipped={plot.x(sample.at) > 55.0} style.left="{plot.x(sample.at)}%">
+    <p>{clock.stamp(sample.at)}</p>
+    <p class="ours">"Yours {percent(sample.ours)}"</p>
+    <p class="rival">"Old {percent(sample.rival)}"</p>
+  </div>
+}
