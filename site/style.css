@@ -36,6 +36,13 @@ p, dl, dd { margin: 0 }
 .note { color: var(--muted-foreground); font-size: 0.8rem; line-height: 1.4 }
 .address { font-family: var(--mono); font-size: 0.78rem; overflow-wrap: anywhere }
 
+.standing { padding: 0.05rem 0.5rem; border-radius: 1rem; color: var(--ground); font-size: 0.75rem; font-weight: 700; white-space: nowrap }
+.standing.fresh { background: #175456; color: #c9fff5 }
+.standing.old_answer { background: var(--old-answer) }
+.standing.old_link { background: var(--old-link) }
+
+.reader { grid-area: reader }
+
 .console {
   display: grid;
   grid-template:

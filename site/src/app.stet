@@ -3,7 +3,9 @@
 import widgets/dialog
 import widgets/toasts
 import widgets/tooltips
+import ./simulation
 import ./views/desk { Desk }
+import ./views/inspector { Inspector }
 import ./views/score { Score }
 import ./views/site_map { SiteMap }
 import ./views/top_bar { TopBar }
@@ -14,6 +16,9 @@ view Page() {
     <Score/>
     <SiteMap/>
     <Desk/>
+    <section class="panel reader" aria-label="One page, close up">
+      <Inspector page={simulation.selected}/>
+    </section>
     <dialog.ConfirmDialog/>
     <toasts.ToastList/>
     <tooltips.Tooltips/>

@@ -70,6 +70,8 @@ pub fn move(section: Section) {
   toasts.show("{from} now redirects to {@world.docs.folder(section)}.")
 }
 
+pub fn rewrite(page: Size) { @world.rewrite(page) }
+
 pub fn add_widget() {
   widget = @world.docs.next_widget() else return
   @world.add_widget()

@@ -1,0 +1,71 @@
+import test_tabs { css }
+import ../helpers { open_paused, text_of, twin_after }
+import ../rules/treemap
+
+with test_tabs
+
+test "an edit is unknown to the search until the crawler has fetched the page" {
+  tab = open_paused()
+  tab.click("Skip a day")
+  expect text_of(tab, "#inspector .standing") == "Fresh"
+  before = tab.texts(css("#actual p"))[0]
+  expect tab.texts(css("#indexed p"))[0] == before
+
+  tab.click("Edit this page")
+  after = tab.texts(css("#actual p"))[0]
+  expect after != before and text_of(tab, "#indexed .outdated") == before
+  expect text_of(tab, "#inspector .standing") == "Old answer"
+
+  // This page changes several times a day by itself, so by tomorrow it has moved on again.
+  tab.click("Skip a day")
+  expect tab.texts(css("#indexed p"))[0] == tab.texts(css("#actual p"))[0]
+  expect tab.count(css("#indexed .outdated")) == 0
+}
+
+test "after a move, the search has the old address until the crawler follows the redirect" {
+  tab = open_paused()
+  old_address = text_of(tab, "#indexed .address")
+  new_address = old_address.replace("/api/", "/reference/")
+  tab.type("Move a section", "api")
+  tab.click("Move /api to /reference")
+  expect text_of(tab, "#indexed .moved") == old_address
+    and text_of(tab, "#actual .address") == new_address
+  tab.click("Skip a day")
+  expect text_of(tab, "#indexed .address") == new_address and tab.count(css("#indexed .moved")) == 0
+}
+
+test "a click on a tile shows all that's known of its page" {
+  tab = open_paused()
+  tab.click("Skip a day")
+  twin = twin_after(1)
+  (page, entry) = (twin.docs.pages[0], twin.ours.crawler.index.entries[0])
+  tile = treemap.lay_out(twin.docs.pages).tiles[0]
+  zoom = tab.bounding_box(css("#map")).width / treemap.width
+  tab.point_at(css("#map"), (tile.x + tile.width / 2.0) * zoom, (tile.y + tile.height / 2.0) * zoom)
+  tab.pointer_down()
+  tab.pointer_up()
+
+  expect text_of(tab, "#inspector h2") == "Get started overview"
+  expect text_of(tab, "#inspector header p")
+    == "Get started · {page.searches.with_commas()} searches a day"
+  expect tab.texts(css("#indexed p")) == [
+    "Requests time out after {10 + 5 * entry.revision} seconds.",
+    "/start/index",
+    "Fetched {clock.span(86400 - entry.fetched_at)} ago",
+  ]
+  expect tab.texts(css("#inspector dd")) == [
+    wording.pace(entry.belief.rate),
+    wording.pace(page.changes_per_day),
+    "{entry.changes_seen} of {entry.revisits} revisits",
+    wording.percent(entry.suspicion(86400)),
+  ]
+
+  likeliest = entry.belief.chances.find(entry.belief.chances.max() else 0.0) else 0
+  expect tab.bounding_box(css(".bars i:nth-child({likeliest + 1})")).height > 40.0
+  visits = twin.ours.crawler.frontier.longest_wait(0) + 1
+  expect text_of(tab, "#promise")
+    .ends_with("{visits.with_commas()} visits: {visits.ceil_div(720)} days on this budget.")
+}
+
+expect across_bars(1.0 / 256.0).is_near(100.0 / 24.0, 1e-9)
+expect across_bars(8.0).is_near(2300.0 / 24.0, 1e-9)
