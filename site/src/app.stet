@@ -7,6 +7,7 @@ import ./simulation
 import ./views/desk { Desk }
 import ./views/inspector { Inspector }
 import ./views/score { Score }
+import ./views/search_box { SearchBox }
 import ./views/site_map { SiteMap }
 import ./views/top_bar { TopBar }
 
@@ -17,6 +18,7 @@ view Page() {
     <SiteMap/>
     <Desk/>
     <section class="panel reader" aria-label="One page, close up">
+      <SearchBox/>
       <Inspector page={simulation.selected}/>
     </section>
     <dialog.ConfirmDialog/>
