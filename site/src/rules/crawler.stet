@@ -21,6 +21,10 @@ pub const no_habits = Habits {
 // At most one turn in this many goes to an address just because it has never been tried.
 const explore_every = 4
 
+// Finding a page's new address is valued at this many days of its searches. Much more, and a large
+// move would draw the crawler away from every other page.
+const days_saved_by_a_move = 1.0
+
 pub table Reason | label: Str {
   promising      | "Most worth a look"
   waited_longest | "Waited longest"
@@ -47,6 +51,8 @@ pub type Crawler {
   searches: List<F64>,
   // Addresses that a redirect pointed to, which are still to be visited.
   leads: List<Size>,
+  // Pages whose neighbors have turned up at new addresses. That's a guess, and changes no entry.
+  pub readonly likely_moved: Set<Size>,
   turns: Int,
 }
   // No search entry is ever cut off from further visits by the exclusion of a family.
@@ -57,7 +63,7 @@ pub fn Crawler.new(sitemap: [Text], take searches: List<F64>) -> Crawler {
 
   var frontier = Frontier()
   for address in sitemap { _ = frontier.add(address) }
-  Crawler { frontier, index: Index(), searches, leads: [], turns: 0 }
+  Crawler { frontier, index: Index(), searches, leads: [], likely_moved: Set(), turns: 0 }
 }
 
 // Picks the address to visit now. It's none only if no address is open.
@@ -89,7 +95,8 @@ fn Crawler.most_promising(self, now: Int, habits: Habits) -> Size? {
   for page, entry in @index.entries {
     searches = if habits.weighs_readers { @searches[page] } else { 1.0 }
     rate = if habits.learns_rates { entry.belief.rate } else { belief.usual_rate }
-    worth = belief.worth_of_visit(searches, rate, clock.in_days(now - entry.fetched_at))
+    var worth = belief.worth_of_visit(searches, rate, clock.in_days(now - entry.fetched_at))
+    if habits.learns_rates and @likely_moved.has(page) { worth += searches * days_saved_by_a_move }
     if worth > best_worth { (best, best_worth) = (page, worth) }
   }
 
@@ -119,6 +126,7 @@ fn Crawler.record_page(edit self, id: Int, fetched: Fetched, now: Int) -> Findin
 
   for link in fetched.links { @frontier.add_link(link) }
   home = @frontier.add_home(fetched.home)
+  @note_address(fetched)
   update = @index.store(fetched, now)
   if home != id {
     @frontier.mark_duplicate(id)
@@ -131,4 +139,24 @@ fn Crawler.record_page(edit self, id: Int, fetched: Fetched, now: Int) -> Findin
     :relocated => :relocated
     :unchanged => :unchanged
   }
+}
+
+// Pages seldom move alone, so one that has left its folder casts doubt on all that are listed
+// there.
+fn Crawler.note_address(edit self, fetched: Fetched) {
+  if @index.entries.get(fetched.page) is some(listed) and listed.address != fetched.home {
+    folder = web.folder_of(listed.address)
+    for page, entry in @index.entries {
+      if entry.address.starts_with(folder) { @likely_moved.add(page) }
+    }
+  }
+
+  @likely_moved.swap_remove(fetched.page)
+}
+
+// The crawler's own guess at the chance that a page's entry is outdated.
+pub fn Crawler.suspicion(self, page: Size, now: Int) -> F64 {
+  if @likely_moved.has(page) { return 1.0 }
+  entry = @index.entries.get(page) else return 1.0
+  entry.suspicion(now)
 }

@@ -52,3 +52,18 @@ test "a missing page adds no entry, and a crawler with no addresses has nothing 
   expect crawler.record(0, :missing, 0) == :missing and crawler.index.entries.is_empty()
   expect empty.choose(0, Habits {}) is none
 }
+
+test "when one page has moved, its neighbors are suspected until each has been fetched" {
+  homes: List<Text> = ["/api/a", "/api/b", "/apiary/c"]
+  var crawler = Crawler(homes, [1.0, 1.0, 50.0])
+  for id, home in homes { _ = crawler.record(id, page(id, home), 0) }
+  _ = crawler.record(0, :redirect("/rest/a"), 0)
+  _ = crawler.record(3, page(0, "/rest/a"), 0)
+  expect [0, 1, 2].map(id => crawler.suspicion(id, 0)) == [0.0, 1.0, 0.0]
+  expect crawler.index.entries[1].address == "/api/b"
+  expect crawler.most_promising(hour, Habits {}) == 1
+  expect crawler.most_promising(hour, Habits { learns_rates: false }) == 2
+
+  _ = crawler.record(1, page(1, "/api/b"), hour)
+  expect crawler.likely_moved.is_empty()
+}

@@ -7,7 +7,7 @@ import ./world { World }
 pub table Lens | label: Str     | caption: Str {
   ours         | "Outdated now" | "The truth about your index. The crawler can't see this."
   rival        | "Old crawler"  | "The index that you'd have if the old crawler still went round every address in order."
-  suspicion    | "Suspected"    | "How likely your crawler thinks it is that each page has changed since its last visit."
+  suspicion    | "Suspected"    | "How likely your crawler thinks it is that each page has changed or moved since its last visit."
   learned      | "Learned pace" | "How often your crawler thinks each page changes. It sharpens as the days pass."
   actual       | "True pace"    | "How often each page really changes. Compare this with the learned pace."
 }
@@ -62,7 +62,7 @@ pub fn Lens.color(self, world: World, page: Size) -> Color {
   match self {
     :ours => standing_color(freshness.standing(world.docs, index, page))
     :rival => standing_color(freshness.standing(world.docs, world.rival.crawler.index, page))
-    :suspicion => suspicion_color(entry.suspicion(world.now))
+    :suspicion => suspicion_color(world.ours.crawler.suspicion(page, world.now))
     :learned => pace_color(belief.position_of(entry.belief.rate))
     :actual => pace_color(belief.position_of(world.docs.pages[page].changes_per_day))
   }

@@ -9,6 +9,9 @@ pub type Reply = found(Fetched) | redirect(Text) | missing
 
 pub fn without_query(address: Str) -> Str { address.cut('?').0 }
 
+// The first part of the path, with its slashes, as in "/guides/".
+pub fn folder_of(address: Str) -> Text { "/{(address.strip_prefix("/") else address).cut('/').0}/" }
+
 // Addresses that differ only in a query's value are a family, which is named as "/news?month=*".
 pub fn family_name(address: Str) -> Text? {
   (stem, some(_)) = address.cut('=') else return none
@@ -18,3 +21,4 @@ pub fn family_name(address: Str) -> Text? {
 expect without_query("/news?month=3") == "/news" and without_query("/news") == "/news"
 expect family_name("/news?month=3") == "/news?month=*"
 expect family_name("/news") is none
+expect folder_of("/guides/scaling-jobs") == "/guides/"

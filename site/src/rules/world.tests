@@ -89,11 +89,9 @@ fn landing(docs: Docs, address: Str) -> Text {
   }
 }
 
-const small_world = World(1, topic_count: 1)
-
 test "whatever the maintainer does, the rules hold and the index catches up" (steps: List<Step>) {
   set_time_limit(120s)
-  var world = small_world
+  var world = World(1, topic_count: 1)
   for step in steps {
     match step {
       :wait(hours) => run(edit world, hours * hour)

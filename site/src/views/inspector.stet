@@ -22,7 +22,7 @@ pub view Inspector(page: Size) {
     </header>
     if simulation.world.ours.crawler.index.entries.get(page) is some(entry) {
       <Answers page={page} entry={entry}/>
-      <Learning entry={entry} true_rate={@facts.changes_per_day}/>
+      <Learning page={page} entry={entry} true_rate={@facts.changes_per_day}/>
     }
   </div>
 }
@@ -51,7 +51,7 @@ view Answers(page: Size, entry: Entry) {
   </div>
 }
 
-view Learning(entry: Entry, true_rate: F64) {
+view Learning(page: Size, entry: Entry, true_rate: F64) {
   <div class="part">
     <h3>"How often does it change?"</h3>
     <Chances belief={entry.belief} true_rate={true_rate}/>
@@ -63,7 +63,9 @@ view Learning(entry: Entry, true_rate: F64) {
       <dt>"Found changed"</dt>
       <dd>"{entry.changes_seen} of {entry.revisits.with_noun("revisit", "revisits")}"</dd>
       <dt>"Suspicion now"</dt>
-      <dd>{wording.percent(entry.suspicion(simulation.world.now))}</dd>
+      <dd>
+        {wording.percent(simulation.world.ours.crawler.suspicion(page, simulation.world.now))}
+      </dd>
     </dl>
     <Promise address={entry.address}/>
   </div>
