@@ -2,7 +2,15 @@
 
 @palette { color: #2cc5b0; gray: cool }
 
-:root {
+/* The console is always dark, and the look's own surfaces are tinted to match it. */
+:root, .dark {
+  --background: var(--panel);
+  --card: var(--panel);
+  --popover: #182630;
+  --muted: #1b2a34;
+  --secondary: #1f303b;
+  --accent: #263a47;
+  --border: var(--rule);
   --font-size: 14px;
   --radius: 8px;
   --ground: #0a1116;
@@ -16,7 +24,7 @@
   --mono: ui-monospace, "SF Mono", Menlo, Consolas, "Liberation Mono", monospace;
 }
 
-body { --background: var(--ground); background: var(--ground) }
+html, body { background: var(--ground) }
 
 h2 { margin: 0; font-size: 1.05rem }
 h3 { margin: 0; font-size: 0.9rem }
@@ -34,6 +42,7 @@ p, dl, dd { margin: 0 }
 }
 
 .note { color: var(--muted-foreground); font-size: 0.8rem; line-height: 1.4 }
+td.address { vertical-align: middle; line-height: 1.8 }
 .address { font-family: var(--mono); font-size: 0.78rem; overflow-wrap: anywhere }
 
 .standing { padding: 0.05rem 0.5rem; border-radius: 1rem; color: var(--ground); font-size: 0.75rem; font-weight: 700; white-space: nowrap }

@@ -6,6 +6,7 @@ import widgets/tooltips
 import ./simulation
 import ./views/desk { Desk }
 import ./views/inspector { Inspector }
+import ./views/records { Records }
 import ./views/score { Score }
 import ./views/search_box { SearchBox }
 import ./views/site_map { SiteMap }
@@ -21,6 +22,7 @@ view Page() {
       <SearchBox/>
       <Inspector page={simulation.selected}/>
     </section>
+    <Records/>
     <dialog.ConfirmDialog/>
     <toasts.ToastList/>
     <tooltips.Tooltips/>

@@ -1,4 +1,4 @@
-section { grid-area: score; flex-direction: row; flex-wrap: wrap; gap: 0.75rem 1.25rem }
+section.panel { grid-area: score; flex-direction: row; flex-wrap: wrap; gap: 0.75rem 1.25rem }
 
 .figures { display: grid; flex: 0 0 11.5rem; align-content: space-between; gap: 0.4rem }
 h2 { font-size: 0.95rem; line-height: 1.25 }

@@ -1,4 +1,4 @@
-section { grid-area: map; gap: 0.5rem; padding-top: 0.4rem }
+section.panel { grid-area: map; gap: 0.5rem; padding-top: 0.4rem }
 .lens { display: grid; gap: 0.5rem; margin: 0; padding: 0 }
 
 .tiles { position: relative; width: 100% }

@@ -1,0 +1,113 @@
+// The rows of the console's tables.
+import fields { Fields }
+import ./catalog { Section }
+import ./crawl { Crawl }
+import ./crawler { Finding }
+import ./freshness
+import ./frontier { Family }
+import ./world { World }
+
+// The rates are in changes a day, and `age` is the seconds since the page was fetched.
+pub data PageRow {
+  id: Int,
+  title: Text,
+  address: Text,
+  section: Text,
+  standing: Text,
+  searches: Int,
+  learned_rate: F64,
+  true_rate: F64,
+  age: Int,
+}
+
+pub data SectionRow {
+  section: Text,
+  folder: Text,
+  pages: Int,
+  search_share: F64,
+  visit_share: F64,
+  outdated: F64,
+  rival_outdated: F64,
+}
+
+pub data FamilyRow {
+  name: Text,
+  verdict: Text,
+  addresses: Int,
+  duplicates: Int,
+  rival_addresses: Int,
+}
+
+pub data VisitRow { at: Int, address: Text, reason: Text, finding: Text }
+
+pub PageRow is Fields
+pub SectionRow is Fields
+pub FamilyRow is Fields
+pub VisitRow is Fields
+
+pub fn pages(world: World) -> List<PageRow> {
+  index = world.ours.crawler.index
+  index.entries.map((id, entry) => {
+    page = world.docs.pages[id]
+    PageRow {
+      id,
+      title: page.title,
+      address: entry.address,
+      section: page.section.label,
+      standing: freshness.standing(world.docs, index, id).label,
+      searches: page.searches,
+      learned_rate: entry.belief.rate,
+      true_rate: page.changes_per_day,
+      age: world.now - entry.fetched_at,
+    }
+  })
+}
+
+pub fn sections(world: World) -> List<SectionRow> {
+  docs = world.docs
+  all_searches = docs.pages.sum(page => page.searches)
+  Section.all.map(section => {
+    tally = freshness.tally(docs, world.ours.crawler.index, section)
+    visits = world.ours.log.count(
+      visit => visit.page is some(page) and docs.pages[page].section == section
+    )
+    SectionRow {
+      section: section.label,
+      folder: docs.folder(section),
+      pages: docs.pages.count(page => page.section == section),
+      search_share: F64(tally.searches) / F64(all_searches),
+      visit_share: F64(visits) / F64(max(world.ours.log.size, 1)),
+      outdated: tally.share(),
+      rival_outdated: freshness.tally(docs, world.rival.crawler.index, section).share(),
+    }
+  })
+}
+
+pub fn families(world: World) -> List<FamilyRow> {
+  rival_families = world.rival.crawler.frontier.families
+  world.ours.crawler.frontier.families.map(family => FamilyRow {
+    name: family.name,
+    verdict: verdict(family, world.habits.excludes_families),
+    addresses: family.members,
+    duplicates: family.duplicates,
+    rival_addresses: rival_families.first_where(other => other.name == family.name)?.members else 0,
+  })
+}
+
+fn verdict(family: Family, excludes: Bool) -> Str {
+  if family.has_original { return "Kept: these are real pages" }
+  if not family.is_endless() { return "Under watch" }
+  if excludes { "Excluded" } else { "Endless, but still visited" }
+}
+
+// The last day's visits.
+pub fn visits(crawl: Crawl) -> List<VisitRow> {
+  crawl.log.into_list().map(visit => VisitRow {
+    at: visit.at,
+    address: crawl.crawler.frontier.known[visit.id].address,
+    reason: visit.reason.label,
+    finding: visit.finding.label,
+  })
+}
+
+expect verdict(Family { name: "/a?b=*", duplicates: 11 }, true) == "Under watch"
