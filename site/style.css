@@ -50,7 +50,7 @@ td.address { vertical-align: middle; line-height: 1.8 }
 .standing.old_answer { background: var(--old-answer) }
 .standing.old_link { background: var(--old-link) }
 
-.reader { grid-area: reader }
+.reader { grid-area: reader; display: grid; grid-template-rows: 1fr auto; gap: 0.75rem }
 
 .console {
   display: grid;

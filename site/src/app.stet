@@ -10,6 +10,7 @@ import ./views/records { Records }
 import ./views/score { Score }
 import ./views/search_box { SearchBox }
 import ./views/site_map { SiteMap }
+import ./views/spending { Spending }
 import ./views/top_bar { TopBar }
 
 view Page() {
@@ -18,10 +19,13 @@ view Page() {
     <Score/>
     <SiteMap/>
     <Desk/>
-    <section class="panel reader" aria-label="One page, close up">
-      <SearchBox/>
-      <Inspector page={simulation.selected}/>
-    </section>
+    <div class="reader">
+      <section class="panel" aria-label="One page, close up">
+        <SearchBox/>
+        <Inspector page={simulation.selected}/>
+      </section>
+      <Spending/>
+    </div>
     <Records/>
     <dialog.ConfirmDialog/>
     <toasts.ToastList/>
