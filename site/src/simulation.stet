@@ -45,15 +45,29 @@ task run {
     last_frame = now
     ticks = owed.to_int_clamped(0)
     owed -= F64(ticks)
-    if ticks > 0 { @world.advance(ticks) }
+    if ticks > 0 { advance(ticks) }
   }
+}
+
+// Moves time on, and announces each family that the crawler excludes meanwhile.
+fn advance(ticks: Int) {
+  before = excluded_families()
+  @world.advance(ticks)
+  for name in excluded_families() {
+    if not before.has(name) { toasts.show("The crawler saw through {name} and excluded it.", kind: :success) }
+  }
+}
+
+fn excluded_families() -> List<Text> {
+  if not @world.habits.excludes_families { return [] }
+  @world.ours.crawler.frontier.families.filter(family => family.is_endless()).map(family => family.name)
 }
 
 pub fn toggle_running() { @is_running = not @is_running }
 
 pub fn set_speed(choice: Speed) { @speed = choice }
 
-pub fn skip_a_day() { @world.advance(day / tick) }
+pub fn skip_a_day() { advance(day / tick) }
 
 pub fn start_over() { @world = World(seed) }
 

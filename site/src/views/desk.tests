@@ -1,4 +1,4 @@
-import test_tabs { css }
+import test_tabs { css, wait }
 import ../helpers { expect_score, open_paused, outdated_percent, text_of, ticks_a_day, twin_after }
 
 with test_tabs
@@ -91,4 +91,25 @@ test "the widgets run out, and starting over brings back the first settings" {
   tab.click("Back to day 1")
   expect tab.value("Visit budget") == "30" and tab.is_checked("Weigh by readers")
   expect tab.is_visible("Add a tag filter")
+}
+
+test "a new widget's family is announced once, when it's excluded" {
+  tab = open_paused()
+  tab.click("Skip a day")
+  expect text_of(tab, ".toast")
+    .contains("The crawler saw through /start/index?session=* and excluded it.")
+  wait(10s)
+  tab.click("Skip a day")
+  expect tab.count(css(".toast")) == 0
+
+  tab.click("Add a tag filter")
+  for _ in 0..2 { tab.click("Skip a day") }
+  expect tab.is_visible("The crawler saw through /guides/index?tags=* and excluded it.")
+}
+
+test "no family is announced while the crawler doesn't exclude any" {
+  tab = open_paused()
+  tab.click("Exclude endless families")
+  tab.click("Skip a day")
+  expect tab.count(css(".toast")) == 0
 }
