@@ -3,8 +3,10 @@
 import widgets/dialog
 import widgets/toasts
 import widgets/tooltips
+import ./commands
 import ./simulation
 import ./views/desk { Desk }
+import ./views/guide { Guide }
 import ./views/inspector { Inspector }
 import ./views/records { Records }
 import ./views/score { Score }
@@ -14,7 +16,7 @@ import ./views/spending { Spending }
 import ./views/top_bar { TopBar }
 
 view Page() {
-  <main class="console dark">
+  <main class="console dark" on.keydown={commands.press(event)}>
     <TopBar/>
     <Score/>
     <SiteMap/>
@@ -27,6 +29,7 @@ view Page() {
       <Spending/>
     </div>
     <Records/>
+    if commands.is_guide_open { <Guide/> }
     <dialog.ConfirmDialog/>
     <toasts.ToastList/>
     <tooltips.Tooltips/>

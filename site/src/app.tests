@@ -1,4 +1,4 @@
-import test_tabs { open_tab, wait }
+import test_tabs { css, open_tab, wait }
 import ./helpers { expect_score, open_paused, outdated_searches, text_of, twin_after }
 
 with test_tabs
@@ -6,7 +6,8 @@ with test_tabs
 test "the crawlers start level, and a day later ours is ahead" {
   tab = open_paused()
   expect text_of(tab, "#clock") == "Day 1, 00:00"
-  expect text_of(tab, "#site") == "You maintain the Halyard docs: 2,408 pages, v4.2.0"
+  expect text_of(tab, "#site")
+    .starts_with("Your manual (v4.2.0) has 2,408 pages that keep changing.")
   expect text_of(tab, "#verdict") == "The two are level."
   expect_score(tab, twin_after(0))
 
@@ -43,4 +44,34 @@ test "starting over asks first" {
   tab.click("Back to day 1")
   expect text_of(tab, "#clock") == "Day 1, 00:00"
   expect_score(tab, twin_after(0))
+}
+
+test "the shortcuts work, but not while typing or reading the guide" {
+  tab = open_paused()
+  tab.press("d")
+  tab.press("r")
+  expect text_of(tab, "#clock") == "Day 2, 00:00" and text_of(tab, "#site").contains("v4.3.0")
+
+  tab.press("?")
+  expect tab.is_visible("Things to try")
+  tab.press("d")
+  tab.press("escape")
+  expect not tab.is_visible("Things to try")
+
+  tab.press("/")
+  expect tab.is_focused(css("#search"))
+  tab.press("d")
+  expect text_of(tab, "#clock") == "Day 2, 00:00"
+
+  tab.focus("Skip a day")
+  tab.press("p")
+  expect tab.is_visible("Pause")
+}
+
+test "the guide opens and closes by its buttons" {
+  tab = open_paused()
+  tab.click("How it works")
+  expect tab.is_visible("Things to try")
+  tab.click("Close")
+  expect not tab.is_visible("Things to try")
 }

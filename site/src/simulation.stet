@@ -54,13 +54,17 @@ fn advance(ticks: Int) {
   before = excluded_families()
   @world.advance(ticks)
   for name in excluded_families() {
-    if not before.has(name) { toasts.show("The crawler saw through {name} and excluded it.", kind: :success) }
+    if not before.has(name) {
+      toasts.show("The crawler saw through {name} and excluded it.", kind: :success)
+    }
   }
 }
 
 fn excluded_families() -> List<Text> {
   if not @world.habits.excludes_families { return [] }
-  @world.ours.crawler.frontier.families.filter(family => family.is_endless()).map(family => family.name)
+  @world.ours.crawler.frontier.families
+    .filter(family => family.is_endless())
+    .map(family => family.name)
 }
 
 pub fn toggle_running() { @is_running = not @is_running }

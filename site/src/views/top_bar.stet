@@ -1,6 +1,7 @@
 // The title, the clock and the controls for time.
 import icons { Icon }
 import widgets/dialog
+import ../commands
 import ../rules/clock
 import ../rules/wording
 import ../simulation { Speed }
@@ -12,7 +13,8 @@ pub view TopBar() {
       <div>
         <h1>"Keeping the Search Fresh"</h1>
         <p class="note" id="site">
-          "You maintain the Halyard docs: {wording.pages(simulation.world.docs.pages.size)}, {simulation.world.docs.version.text()}"
+          "Your manual ({simulation.world.docs.version.text()}) has {wording.pages(simulation.world.docs.pages.size)} that keep changing. "
+          "Its search crawler can't visit them all, so it learns where to look."
         </p>
       </div>
     </div>
@@ -53,6 +55,14 @@ pub view TopBar() {
         on.click={ask_to_start_over()}
       >
         <Icon name={icons.rotate_ccw}/>
+      </button>
+      <button
+        class="ghost icon"
+        aria-label="How it works"
+        data-tip="How it works"
+        on.click={commands.show_guide(true)}
+      >
+        <Icon name={icons.circle_help}/>
       </button>
     </div>
   </header>

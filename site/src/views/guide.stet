@@ -1,0 +1,46 @@
+// Explains the console.
+import icons { Icon }
+import widgets/dialog { Dialog }
+import widgets/shortcuts
+import ../commands
+import ../rules/pacer { crawl_delay }
+import ../rules/rota { fair_every }
+
+pub view Guide() {
+  <Dialog class="guide" aria-labelledby="guide-title" on.close={commands.show_guide(false)}>
+    <header>
+      <h2 id="guide-title">"How it works"</h2>
+      <button class="ghost icon" aria-label="Close" on.click={commands.show_guide(false)}>
+        <Icon name={icons.x}/>
+      </button>
+    </header>
+    <p>
+      "You maintain the manual for Halyard, a made-up hosting service, and readers say that its search shows old answers. "
+      "The old crawler went round every address in order. On day 1 yours takes over, with the same budget."
+    </p>
+    <p>
+      "A visit tells it only whether a page has changed since the last one. From that it works out each page's pace, "
+      "and goes wherever a visit would spare the most readers an outdated result."
+    </p>
+    <h3>"What always holds"</h3>
+    <ul>
+      <li>"Visits are at least {crawl_delay} seconds apart, whatever the budget."</li>
+      <li>"The crawler knows of a change only after fetching the page."</li>
+      <li>
+        "At least one visit in {fair_every} goes to the address that has waited longest, so every page outside an excluded family gets another turn."
+      </li>
+      <li>"Addresses that lead to one page make one search entry."</li>
+    </ul>
+    <h3>"Things to try"</h3>
+    <ul>
+      <li>"Publish a major release, and watch the large tiles heal first."</li>
+      <li>
+        "Pause, edit a page, and search for it. Then play slowly until the crawler finds out."
+      </li>
+      <li>"Run fast for a month, and flip between the learned pace and the true one."</li>
+      <li>"Find the smallest budget that keeps outdated searches under 5%."</li>
+    </ul>
+    <h3>"Keys"</h3>
+    <shortcuts.Sheet commands={commands.list}/>
+  </Dialog>
+}
