@@ -2,15 +2,7 @@
 
 @palette { color: #2cc5b0; gray: cool }
 
-/* The console is always dark, and the look's own surfaces are tinted to match it. */
-:root, .dark {
-  --background: var(--panel);
-  --card: var(--panel);
-  --popover: #182630;
-  --muted: #1b2a34;
-  --secondary: #1f303b;
-  --accent: #263a47;
-  --border: var(--rule);
+:root {
   --font-size: 14px;
   --radius: 8px;
   --ground: #0a1116;
@@ -24,7 +16,18 @@
   --mono: ui-monospace, "SF Mono", Menlo, Consolas, "Liberation Mono", monospace;
 }
 
-html, body { background: var(--ground) }
+/* The console is always dark, and the look's own surfaces are tinted to match it. */
+.console {
+  --background: var(--panel);
+  --card: var(--panel);
+  --popover: #182630;
+  --muted: #1b2a34;
+  --secondary: #1f303b;
+  --accent: #263a47;
+  --border: var(--rule);
+}
+
+html, body, .console { background: var(--ground) }
 
 h2 { margin: 0; font-size: 1.05rem }
 h3 { margin: 0; font-size: 0.9rem }

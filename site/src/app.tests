@@ -1,4 +1,4 @@
-import test_tabs { css, open_tab, wait }
+import test_tabs { css, open_blank_tab, open_tab, role, wait }
 import ./helpers { expect_score, open_paused, outdated_searches, text_of, twin_after }
 
 with test_tabs
@@ -74,4 +74,27 @@ test "the guide opens and closes by its buttons" {
   expect tab.is_visible("Things to try")
   tab.click("Close")
   expect not tab.is_visible("Things to try")
+}
+
+test "nothing overflows on a phone, whichever table is open" {
+  tab = open_paused()
+  tab.resize(360, 740)
+  for book in ["Sections", "Pages", "Address families", "Visits"] {
+    tab.click(role(:tab, book))
+    expect not tab.overflows_horizontally(css("html"))
+  }
+}
+
+test "it starts paused for someone who has asked for less motion" {
+  tab = open_blank_tab()
+  tab.set_reduced_motion(true)
+  tab.visit("/")
+  expect tab.is_visible("Play")
+}
+
+test "clicking about at random breaks nothing" {
+  set_time_limit(120s)
+  tab = open_paused()
+  tab.set_frame_rate(2)
+  tab.run_random_steps(60)
 }

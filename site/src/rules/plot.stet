@@ -2,26 +2,33 @@
 import ./clock { day }
 import ./history { Event, Sample }
 
-// The chart is wider than the history, which leaves room for the newest event's label.
-const span = history.length + 2 * day
+const shortest_span = 8 * day
 
-// An event's label needs this much room before the next event.
-const label_room = 2 * day
+// An event's label needs one part in this many of the chart's width.
+const label_parts = 8
 
-// `top` is the percent of searches at the top of the scale.
-pub data Plot { start: Int, top: Int }
+// `span` is the time that the chart covers, and `top` the percent of searches at the top of its
+// scale.
+pub data Plot { start: Int, span: Int, top: Int }
 
 pub fn Plot.fitting(samples: [Sample]) -> Plot {
   peak = samples.map(sample => max(sample.ours, sample.rival)).max() else 0.0
-  Plot { start: samples.first()?.at else 0, top: 20 * (peak * 5.0).ceil().to_int_clamped(1, 5) }
+  start = samples.first()?.at else 0
+  recorded = (samples.last()?.at else 0) - start
+
+  // The lines stop short of the right edge, which leaves room for the newest event's label.
+  span = max(recorded * label_parts / (label_parts - 1), shortest_span)
+  Plot { start, span, top: 20 * (peak * 5.0).ceil().to_int_clamped(1, 5) }
 }
 
-pub fn Plot.x(self, time: Int) -> F64 { (100.0 * F64(time - @start) / F64(span)).round_to(2) }
+pub fn Plot.x(self, time: Int) -> F64 { (100.0 * F64(time - @start) / F64(@span)).round_to(2) }
 
 pub fn Plot.y(self, share: F64) -> F64 { (100.0 - share * 10000.0 / F64(@top)).round_to(2) }
 
 // `part` is how far across the chart, from 0 to 1.
-pub fn Plot.time_at(self, part: F64) -> Int { @start + (part * F64(span)).to_int_clamped(0, span) }
+pub fn Plot.time_at(self, part: F64) -> Int {
+  @start + (part * F64(@span)).to_int_clamped(0, @span)
+}
 
 // As an SVG polyline's points.
 pub fn Plot.line(self, samples: [Sample], share: fn(Sample) -> F64) -> Text {
@@ -34,7 +41,7 @@ pub fn Plot.day_marks(self) -> List<Int> {
   List.filled_by(6, i => first + i * 3 * day).filter(time => @x(time) < 95.0)
 }
 
-pub fn has_room_for_label(events: [Event], index: Int) -> Bool {
+pub fn Plot.has_room_for_label(self, events: [Event], index: Int) -> Bool {
   next = events.get(index + 1) else return true
-  next.at - events[index].at >= label_room
+  next.at - events[index].at >= @span / label_parts
 }

@@ -3,12 +3,18 @@ const samples = [
   Sample { at: 6 * day, ours: 0.0, rival: 0.2 },
 ]
 
-test "the scale fits both lines, and sixteen days" {
+test "the scale fits both lines, and at least eight days" {
   plot = Plot.fitting(samples)
-  expect plot == Plot { start: 2 * day, top: 40 }
-  expect plot.line(samples, sample => sample.ours) == "0,75 25,100"
-  expect plot.line(samples, sample => sample.rival) == "0,25 25,50"
-  expect plot.time_at(0.25) == 6 * day
+  expect plot == Plot { start: 2 * day, span: 8 * day, top: 40 }
+  expect plot.line(samples, sample => sample.ours) == "0,75 50,100"
+  expect plot.line(samples, sample => sample.rival) == "0,25 50,50"
+  expect plot.time_at(0.5) == 6 * day
+  expect plot.day_marks().map(clock.day_number) == [4, 7, 10]
+}
+
+test "a full history leaves an eighth of the chart free" {
+  plot = Plot.fitting(samples + [Sample { at: 16 * day, ours: 0.0, rival: 0.0 }])
+  expect plot.x(16 * day) == 87.5
   expect plot.day_marks().map(clock.day_number) == [4, 7, 10, 13, 16]
 }
 
@@ -19,5 +25,6 @@ test "the scale is never empty, and never passes 100%" {
 
 test "of two events that are close, only the later has a label" {
   events = [0, 3 * day, 4 * day].map(at => Event { at, deed: :habits })
-  expect [0, 1, 2].map(i => has_room_for_label(events, i)) == [true, false, true]
+  plot = Plot { start: 0, span: 16 * day, top: 20 }
+  expect [0, 1, 2].map(i => plot.has_room_for_label(events, i)) == [true, false, true]
 }

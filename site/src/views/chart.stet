@@ -1,7 +1,7 @@
 // The outdated share over the last two weeks, for both crawlers.
 import ../rules/clock
 import ../rules/history { Deed, Sample }
-import ../rules/plot { Plot, has_room_for_label }
+import ../rules/plot { Plot }
 import ../rules/wording { percent }
 import ../simulation
 
@@ -63,9 +63,9 @@ view Flags(plot: Plot) {
     <div
       class="flag"
       style.left="{plot.x(happening.at)}%"
-      data-tip="{label(happening.deed)} · {clock.stamp(happening.at)}"
+      data-tip="{description(happening.deed)} · {clock.stamp(happening.at)}"
     >
-      if has_room_for_label(@events, i) { <span>{label(happening.deed)}</span> }
+      if plot.has_room_for_label(@events, i) { <span>{label(happening.deed)}</span> }
     </div>
   }
 }
@@ -74,10 +74,21 @@ fn label(deed: Deed) -> Text {
   match deed {
     :takeover => "Takeover"
     :release(version) => version
-    :move(section) => "Moved {section.name}"
+    :move(_) => "Move"
     :widget(_) => "Widget"
-    :budget(visits) => "{visits} an hour"
+    :budget(visits) => "Budget {visits}"
     :habits => "Habits"
+  }
+}
+
+fn description(deed: Deed) -> Text {
+  match deed {
+    :takeover => "Your crawler took over"
+    :release(version) => "Published {version}"
+    :move(section) => "Moved {section.label}"
+    :widget(widget) => "Added a {widget.label}"
+    :budget(visits) => "Set the budget to {visits} an hour"
+    :habits => "Changed the crawler's habits"
   }
 }
 

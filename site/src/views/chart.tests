@@ -19,15 +19,15 @@ test "each line passes through its crawler's share of a day ago" {
   tab.click("Skip a day")
   twin = twin_after(1)
   expect text_of(tab, ".level") == "0% | 20% | 40%"
-  expect text_of(tab, ".day") == "Day 1 | Day 4 | Day 7 | Day 10 | Day 13"
+  expect text_of(tab, ".day") == "Day 1 | Day 4"
 
-  // The chart begins two days before the takeover, so day 2 begins three sixteenths across.
-  expect heights_at(tab, "ours", 18.75, 40.0) is [ours]
+  // The chart begins two days before the takeover, so day 2 begins three eighths across.
+  expect heights_at(tab, "ours", 37.5, 40.0) is [ours]
     and ours.is_near(outdated_percent(twin, twin.ours), 0.01)
-  expect heights_at(tab, "rival", 18.75, 40.0) is [rival]
+  expect heights_at(tab, "rival", 37.5, 40.0) is [rival]
     and rival.is_near(outdated_percent(twin, twin.rival), 0.01)
 
-  tab.point_at(css("#plot"), tab.bounding_box(css("#plot")).width * 0.1875, 20.0)
+  tab.point_at(css("#plot"), tab.bounding_box(css("#plot")).width * 0.375, 20.0)
   expect tab.texts(css(".readout p")) == [
     "Day 2, 00:00",
     "Yours {outdated_percent(twin, twin.ours).to_fixed(1)}%",
@@ -44,8 +44,10 @@ test "a release is flagged, and its jump shows even while paused" {
   before = outdated_percent(twin, twin.ours)
   _ = twin.publish(:major)
   expect text_of(tab, ".flag") == "Takeover | v5.0.0"
+  expect tab.attribute(css(".flag", text: "v5.0.0"), "data-tip")
+    == "Published v5.0.0 · Day 3, 00:00"
   expect text_of(tab, ".level") == "0% | 40% | 80%"
-  expect heights_at(tab, "ours", 25.0, 80.0) is [first, .., last]
+  expect heights_at(tab, "ours", 50.0, 80.0) is [first, .., last]
     and first.is_near(before, 0.01)
     and last.is_near(outdated_percent(twin, twin.ours), 0.01)
 }

@@ -109,7 +109,7 @@ view HabitSwitches(habits: Habits) {
   <div class="task">
     <Habit
       label="Learn change rates"
-      hint="Come back sooner to pages that keep changing or seem to have moved."
+      hint="Return sooner to pages that keep changing, or have moved."
       is_on={habits.learns_rates}
       on.switch={simulation.set_habits(Habits { ..simulation.world.habits, learns_rates: value })}
     />

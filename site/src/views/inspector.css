@@ -1,4 +1,8 @@
-.inspector { display: grid; grid-template-columns: repeat(auto-fit, minmax(15rem, 1fr)); gap: 0.75rem 1.5rem }
+.inspector { display: grid; gap: 0.75rem 1.5rem; scroll-margin-top: 10rem }
+
+@media (640px <= width <= 1240px) {
+  .inspector { grid-template-columns: 1fr 1fr }
+}
 
 header {
   display: grid;

@@ -11,6 +11,7 @@ pub const scale = 2.0
 
 const gap = 0.9
 const gap_color = "#0a1116"
+const letter_width = 6.5
 const most_ripples = 40
 
 pub fn paint_tiles(pen: CanvasRenderingContext2D, layout: Layout, pages: [Page], colors: [Color]) {
@@ -35,13 +36,29 @@ pub fn paint_tiles(pen: CanvasRenderingContext2D, layout: Layout, pages: [Page],
 
 fn paint_title(pen: CanvasRenderingContext2D, tile: Rect, title: Str, ground: Color) {
   pen.fill_style = if ground.is_light() { "rgb(0 0 0 / 0.8)" } else { "rgb(255 255 255 / 0.7)" }
-  for row, word in title.split(' ').list() {
+  for row, line in wrap(title, (tile.width / letter_width).to_int_clamped(1) - 2) {
     baseline = 17.0 + 13.0 * F64(row)
     if baseline < tile.height - 4.0 {
-      pen.fill_text(word, tile.x + 6.0, tile.y + baseline, tile.width - 12.0)
+      pen.fill_text(line, tile.x + 6.0, tile.y + baseline, tile.width - 12.0)
     }
   }
 }
+
+// Breaks a title between words, into lines that have up to `letters` if they can.
+fn wrap(title: Str, letters: Int) -> List<Text> {
+  var lines = List<Text>()
+  for word in title.words() {
+    if edit lines.last() is some(line) and line.size + 1 + word.size <= letters {
+      line.add(" {word}")
+    } else {
+      lines.push(word)
+    }
+  }
+
+  lines
+}
+
+expect wrap("A tour of certificates", 9) == ["A tour of", "certificates"]
 
 // A ripple fades over `life` simulated seconds.
 pub fn paint_ripples(

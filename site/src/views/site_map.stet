@@ -24,8 +24,8 @@ pub view SiteMap() {
     </tabs.Tabs>
     <tabs.Panel id="lens" class="lens">
       <p class="note">{@lens.caption}</p>
-      <Tiles/>
       <Legend lens={@lens}/>
+      <Tiles/>
     </tabs.Panel>
   </section>
 }

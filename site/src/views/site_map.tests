@@ -1,4 +1,4 @@
-import test_tabs { BrowserTab, TestColor, css }
+import test_tabs { BrowserTab, TestColor, css, wait }
 import ../helpers { is_outdated, open_paused, outdated_percent, text_of, twin_after }
 import ../rules/world { World }
 
@@ -72,4 +72,20 @@ test "pointing at a tile names its page" {
   expect text_of(tab, "#pointed") == "{page.title} · {page.searches.with_commas()} searches a day"
   tab.hover("Play")
   expect text_of(tab, "#pointed").starts_with("Each tile is a page")
+}
+
+test "a click picks the right tile when the map is zoomed in" {
+  tab = open_paused()
+  twin = twin_after(0)
+  tab.click("Zoom in")
+  wait(1s)
+  expect tab.bounding_box(css("#map")).width > 1.9 * tab.bounding_box(css(".zoomable-frame")).width
+
+  // At twice the size, a point a quarter across the frame is three eighths across the map.
+  frame = tab.bounding_box(css(".zoomable-frame"))
+  tab.point_at(css(".zoomable-frame"), frame.width / 4.0, frame.height / 4.0)
+  tab.pointer_down()
+  tab.pointer_up()
+  page = treemap.lay_out(twin.docs.pages).page_at(375.0, 240.0) else panic("that's on the map")
+  expect text_of(tab, "#inspector h2") == twin.docs.pages[page].title
 }

@@ -7,9 +7,7 @@ pub view Spending() {
     <h2 id="spending-title">"What the last day's visits found"</h2>
     <Bar id="our-visits" label="Yours" crawl={simulation.world.ours}/>
     <Bar id="rival-visits" label="Old" crawl={simulation.world.rival}/>
-    <p class="note">
-      "A detour is a redirect or a duplicate. Yours may fix fewer pages, but it picks the ones that people read."
-    </p>
+    <p class="note">"A detour is a redirect or a duplicate."</p>
   </section>
 }
 

@@ -36,7 +36,7 @@ pub view Sections() {
   live rows = steady(report.sections)
   live table = data_table.table(@rows.value, row => row.section, section_columns)
 
-  <Table table={@table} label="Sections">
+  <Table table={@table} label="Sections" cards={false}>
     view cell(row, field) {
       match field {
         "search_share" => "{percent(row.search_share)}"

@@ -12,7 +12,7 @@ header {
   background: var(--ground);
 }
 
-.title { display: flex; flex: 1 1 auto; align-items: center; gap: 0.7rem }
+.title { display: flex; flex: 1 1 16rem; align-items: center; gap: 0.7rem }
 .title :global(svg) { flex: none; width: 2rem; height: 2rem; color: var(--ours) }
 h1 { margin: 0; font-size: 1.2rem; line-height: 1.2 }
 
