@@ -38,6 +38,11 @@ pub fn Crawl.advance(edit self, docs: Docs, now: Int, budget: Budget, habits: Ha
   claim Docs.fetch.calls.size <= 1
   claim before Docs.fetch(_, _) { Pacer.admit(now: now) returned true }
 
+  // Every fetch is on the pacer's record, which is the one that's proved to keep to the site's
+  // rate.
+  claim @pacer.visit_times == old @pacer.visit_times + [now]
+    or @pacer.visit_times == old @pacer.visit_times and Docs.fetch never called
+
   // A search entry changes only when its page has been fetched, and then to what was fetched.
   claim if Docs.fetch never called { identical(@crawler.index, old @crawler.index) }
   claim every Docs.fetch(_, _) returned reply {

@@ -96,6 +96,8 @@ pub fn Docs.sitemap(self) -> List<Text> {
 }
 
 pub fn Docs.fetch(self, address: Str) -> Reply {
+  claim (result is :missing) == (@routes.page_at(address) is none)
+  claim if result is :redirect(target) { @routes.page_at(target) == @routes.page_at(address) }
   claim if result is :found(fetched) {
     @routes.page_at(address) == fetched.page
       and @routes.page_at(fetched.home) == fetched.page

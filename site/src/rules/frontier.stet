@@ -59,6 +59,14 @@ pub proof fn protected_is_open(frontier: Frontier, address: Str) {
     and frontier.is_open(id, true)
 }
 
+// An address is only ever closed because its family has been judged endless.
+pub proof fn only_families_are_closed(frontier: Frontier, id: Size, excludes: Bool) {
+  require id < frontier.known.size and not frontier.is_open(id, excludes)
+  claim excludes
+    and frontier.known[id].family is some(family)
+    and frontier.families[family].duplicates >= 12
+}
+
 // Every address that was known still is, and has kept its protection.
 spec fn Frontier.remembers(self, before: Frontier) -> Bool {
   @known.size >= before.known.size
