@@ -18,7 +18,7 @@ pub fn standing(docs: Docs, index: Index, page: Size) -> Standing {
 }
 
 // Counts of a day's searches. `outdated` has all that aren't fresh, including the `old_links`.
-pub data Tally { searches: Int = 0, outdated: Int = 0, old_links: Int = 0, outdated_pages: Int = 0 }
+pub data Tally { searches: Int = 0, outdated: Int = 0, old_links: Int = 0 }
 
 pub fn Tally.share(self) -> F64 { F64(@outdated) / F64(max(@searches, 1)) }
 
@@ -31,7 +31,6 @@ pub fn tally(docs: Docs, index: Index, section: Section? = none) -> Tally {
     state = standing(docs, index, id)
     if state == :fresh { continue }
     tally.outdated += page.searches
-    tally.outdated_pages += 1
     if state == :old_link { tally.old_links += page.searches }
   }
 

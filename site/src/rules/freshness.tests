@@ -29,7 +29,7 @@ test "the share counts searches, and not pages" {
   docs.rewrite(3)
   docs.rewrite(20)
   whole = tally(docs, index)
-  expect whole.outdated == searches[..4].sum() + searches[20] and whole.outdated_pages == 5
+  expect whole.outdated == searches[..4].sum() + searches[20]
   expect whole.old_links == searches[..3].sum()
   expect whole.share() == F64(whole.outdated) / F64(searches.sum())
   expect tally(docs, index, :start).share() == 1.0
