@@ -116,3 +116,10 @@ test "whatever the maintainer does, the rules hold and the index catches up" (st
   expect freshness.tally(world.docs, world.ours.crawler.index).old_links == 0
   for page, entry in world.ours.crawler.index.entries { expect entry.revision >= revisions[page] }
 }
+
+test "the old crawler always has the same budget as ours" {
+  var world = World(1, topic_count: 1)
+  world.set_budget(75)
+  run(edit world, day)
+  expect (world.ours.log.size, world.rival.log.size) == (1800, 1800)
+}

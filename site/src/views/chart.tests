@@ -46,6 +46,8 @@ test "a release is flagged, and its jump shows even while paused" {
   expect text_of(tab, ".flag") == "Takeover | v5.0.0"
   expect tab.attribute(css(".flag", text: "v5.0.0"), "data-tip")
     == "Published v5.0.0 · Day 3, 00:00"
+  area = tab.bounding_box(css("#plot"))
+  expect tab.bounding_box(css(".flag", text: "v5.0.0")).x.is_near(area.x + area.width / 2.0, 1.0)
   expect text_of(tab, ".level") == "0% | 40% | 80%"
   expect heights_at(tab, "ours", 50.0, 80.0) is [first, .., last]
     and first.is_near(before, 0.01)

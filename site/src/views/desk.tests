@@ -48,6 +48,8 @@ test "the budget is spent in full, but never past the site's limit" {
     == "60 visits in the last hour. The site allows 120, one every 30 seconds."
   tab.type("Visit budget", "150")
   tab.click("Skip a day")
+  expect tab.bounding_box(css(".used")).width
+    .is_near(tab.bounding_box(css(".gauge")).width * 115.0 / 145.0, 1.0)
   expect text_of(tab, "#rate")
     == "120 visits in the last hour. The site allows only 120, so the rest go unspent."
 }

@@ -62,6 +62,10 @@ test "a click on a tile shows all that's known of its page" {
 
   likeliest = entry.belief.chances.find(entry.belief.chances.max() else 0.0) else 0
   expect tab.bounding_box(css(".bars i:nth-child({likeliest + 1})")).height > 40.0
+  bars = tab.bounding_box(css(".bars"))
+  marked = (tab.bounding_box(css(".bars b")).x + 1.0 - bars.x) / bars.width * 12.0
+  expect marked.is_near(page.changes_per_day.log2() + 8.5, 0.05)
+
   visits = twin.ours.crawler.frontier.longest_wait(0) + 1
   expect text_of(tab, "#promise")
     .ends_with("{visits.with_commas()} visits: {visits.ceil_div(720)} days on this budget.")
@@ -69,3 +73,13 @@ test "a click on a tile shows all that's known of its page" {
 
 expect across_bars(1.0 / 256.0).is_near(100.0 / 24.0, 1e-9)
 expect across_bars(8.0).is_near(2300.0 / 24.0, 1e-9)
+
+test "the promise counts only the visits that the site allows" {
+  tab = open_paused()
+  tab.type("Visit budget", "150")
+  tab.type("Search the docs", "get started overview")
+  tab.press("enter")
+  visits = twin_after(0).ours.crawler.frontier.longest_wait(0) + 1
+  expect visits.ceil_div(120 * 24) != visits.ceil_div(150 * 24)
+  expect text_of(tab, "#promise").ends_with("{visits.ceil_div(120 * 24)} days on this budget.")
+}

@@ -89,3 +89,31 @@ test "a click picks the right tile when the map is zoomed in" {
   page = treemap.lay_out(twin.docs.pages).page_at(375.0, 240.0) else panic("that's on the map")
   expect text_of(tab, "#inspector h2") == twin.docs.pages[page].title
 }
+
+test "each section's label is on its own part of the map" {
+  tab = open_paused()
+  layout = treemap.lay_out(twin_after(0).docs.pages)
+  map = tab.bounding_box(css("#map"))
+  zoom = map.width / treemap.width
+  for index, folder in [
+    "/start", "/guides", "/api", "/cli", "/sdks", "/errors", "/changelog", "/archive",
+  ] {
+    frame = tab.bounding_box(css(".section", text: folder))
+    expect frame.x.is_near(map.x + layout.sections[index].x * zoom, 1.0)
+    expect frame.y.is_near(map.y + layout.sections[index].y * zoom, 1.0)
+  }
+}
+
+test "the latest visit has a ring, on its own crawler's map alone" {
+  // The first two days happen to end with a redirect, which has no tile.
+  tab = open_paused()
+  for _ in 0..3 { tab.click("Skip a day") }
+  twin = twin_after(3)
+  tile =
+    treemap.lay_out(twin.docs.pages).tiles[twin.ours.log.last()?.page else panic("it found a page")]
+  zoom = tab.bounding_box(css("#map")).width / treemap.width
+  (x, y) = ((tile.x + tile.width / 2.0 + 3.0) * zoom, (tile.y + tile.height / 2.0) * zoom)
+  expect tab.color_at(css("#map"), x, y).g > 200
+  tab.click("Old crawler")
+  expect tab.color_at(css("#map"), x, y).g < 120
+}
