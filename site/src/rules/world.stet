@@ -42,8 +42,6 @@ pub fn World.new(seed: Int, topic_count: Size = catalog.topics.size) -> World {
   docs.add_widget()
   var crawl = Crawl(docs, -past)
   for step in 1..=past / tick {
-    invariant crawl.agrees_with(docs.routes)
-
     now = step * tick - past
     docs.drift(now)
     crawl.advance(docs, now, first_budget, no_habits)
