@@ -13,12 +13,12 @@
   --rival: #a9a3d9;
   --old-answer: #ff7452;
   --old-link: #f5c84c;
+  --background: var(--panel);
   --mono: ui-monospace, "SF Mono", Menlo, Consolas, "Liberation Mono", monospace;
 }
 
 /* The console is always dark, and the look's own surfaces are tinted to match it. */
 .console {
-  --background: var(--panel);
   --card: var(--panel);
   --popover: #182630;
   --muted: #1b2a34;

@@ -14,7 +14,7 @@ pub view TopBar() {
         <h1>"Keeping the Search Fresh"</h1>
         <p class="note" id="site">
           "Your manual ({simulation.world.docs.version.text()}) has {wording.pages(simulation.world.docs.pages.size)} that keep changing. "
-          "Its search crawler can't keep up with them all, so it learns where to look."
+          "Its crawler has to learn where to look."
         </p>
       </div>
     </div>
