@@ -29,6 +29,7 @@ The proofs are about the files in site/src/rules, and say nothing of a call that
 
 These are only tested:
 
+- That the world runs each crawler at every tick, and gives it the right time and budget.
 - That the crawler's choice of visits doesn't depend on an edit that it hasn't fetched.
 - That the budget is spent in full, that every page gets an entry, and that it's the address that has waited longest that gets the fair turn.
 - That the learned rates come near the true ones, that each habit helps, and that the new crawler at least halves the old one's outdated share on this site.
