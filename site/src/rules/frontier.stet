@@ -39,11 +39,19 @@ pub fn Frontier.longest_wait(self, id: Int) -> Int { @rota.longest_wait(id) }
 
 // Whether the address may be visited, by a crawler that does or doesn't exclude endless families.
 pub fn Frontier.is_open(self, id: Int, excludes: Bool) -> Bool {
+  require 0 <= id < @known.size
+  claim never panics
+
   is_open_among(@known[id], @families, excludes)
 }
 
+// The rota's claims only cover a question that never panics, whatever lists it's asked of. So this
+// and `take_turn` use `get`, though in a Frontier it can't miss.
 fn is_open_among(known: Known, families: [Family], excludes: Bool) -> Bool {
-  not (excludes and known.family is some(family) and families[family].is_endless())
+  not (excludes
+    and known.family is some(index)
+    and families.get(index) is some(family)
+    and family.is_endless())
 }
 
 // The address is known, and no number of duplicates can get it excluded.
@@ -153,10 +161,14 @@ pub fn Frontier.first_unvisited(self, excludes: Bool) -> Size? {
 }
 
 pub fn Frontier.take_turn(edit self, favorite: Int?, excludes: Bool, now: Int) -> Turn? {
+  claim never panics
   claim @took_turn(old self, result?.id, excludes)
   claim if result is some(turn) { not turn.is_favorite or turn.id == favorite }
 
-  turn = try @rota.take_turn(favorite, id => is_open_among(@known[id], @families, excludes))
+  turn = try @rota.take_turn(
+    favorite,
+    id => @known.get(id) is some(known) and is_open_among(known, @families, excludes),
+  )
   @known[turn.id].last_visit = now
   turn
 }
