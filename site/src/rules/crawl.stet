@@ -43,6 +43,21 @@ pub fn Crawl.advance(edit self, docs: Docs, now: Int, budget: Budget, habits: Ha
   claim @pacer.visit_times == old @pacer.visit_times + [now]
     or @pacer.visit_times == old @pacer.visit_times and Docs.fetch never called
 
+  // An address is only marked as visited when it has been fetched.
+  claim every id, known in @crawler.frontier.known {
+    known.last_visit == old @crawler.frontier.known.get(id)?.last_visit
+      or known.last_visit == now and Docs.fetch(address: known.address) called
+  }
+
+  // The log gains a visit just when there's a fetch.
+  claim every Docs.fetch(_, address) returned _ {
+    @log.last() is some(visit)
+      and visit.at == now
+      and @crawler.frontier.known.get(visit.id)?.address == address
+  }
+
+  claim if Docs.fetch never called { @log.last() is none or @log.last() == old @log.last() }
+
   // A search entry changes only when its page has been fetched, and then to what was fetched.
   claim if Docs.fetch never called { identical(@crawler.index, old @crawler.index) }
   claim every Docs.fetch(_, _) returned reply {
@@ -68,3 +83,30 @@ pub fn Crawl.advance(edit self, docs: Docs, now: Int, budget: Budget, habits: Ha
 }
 
 pub fn Crawl.visits_since(self, time: Int) -> Int { @log.count(visit => visit.at > time) }
+
+// The address that was fetched at `now`, if that's when the latest visit was.
+pub fn Crawl.fetched_at(self, now: Int) -> Text? {
+  visit = try @log.last()
+  if visit.at == now { @crawler.frontier.known[visit.id].address } else { none }
+}
+
+// Runs one tick of the same crawler on any two sites. It asks both for the same address, or neither
+// for any. Unless their replies differ, nothing at all in it then tells the two apart.
+pub fn learns_only_by_fetching(
+  crawl: Crawl,
+  here: Docs,
+  there: Docs,
+  now: Int,
+  budget: Budget,
+  habits: Habits,
+) -> ProofOnly<Bool> {
+  claim result
+
+  var one = copy crawl, other = copy crawl
+  one.advance(here, now, budget, habits)
+  other.advance(there, now, budget, habits)
+  asked = one.fetched_at(now)
+  is_asked_of_both = asked == other.fetched_at(now)
+  is_told_apart = asked is some(address) and here.fetch(address) != there.fetch(address)
+  proof_only(is_asked_of_both and (is_told_apart or identical(one, other)))
+}

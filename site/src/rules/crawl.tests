@@ -1,4 +1,6 @@
+import ./catalog { Section }
 import ./clock { hour }
+import ./docs { Release }
 
 fn run(edit crawl: Crawl, docs: Docs, from: Int, to: Int, budget: Budget = 60) {
   for step in from / tick + 1..=to / tick { crawl.advance(docs, step * tick, budget, Habits {}) }
@@ -37,4 +39,43 @@ test "a secret edit has no effect on the crawler until it fetches that page" {
   expect twin.log.last() is some(visit)
     and (visit.at, visit.finding) == (now, Finding.changed)
     and visit.page == edited_page
+}
+
+// Runs a crawler for six hours on a site that stands still. At each tick, a twin of it is put on a
+// changed site, and has to come out the same unless the reply that it gets there is different.
+fn expect_secret_kept(change: fn(edit Docs)) {
+  docs = Docs(1, 1, 0)
+  var changed = copy docs, crawl = Crawl(docs, 0), blind_visits = 0, telling_visits = 0
+  run(edit crawl, docs, 0, 6 * hour)
+  change(edit changed)
+  for now in 6 * hour + tick..=12 * hour by tick {
+    var twin = copy crawl
+    crawl.advance(docs, now, 120, Habits {})
+    twin.advance(changed, now, 120, Habits {})
+    asked = crawl.fetched_at(now)
+    expect twin.fetched_at(now) == asked
+    if asked is some(address) and changed.fetch(address) != docs.fetch(address) {
+      expect twin.crawler != crawl.crawler
+      telling_visits += 1
+    } else {
+      expect twin.crawler == crawl.crawler and twin.log == crawl.log
+      if asked is not none { blind_visits += 1 }
+    }
+  }
+
+  expect blind_visits > 0 and telling_visits > 0
+}
+
+test "a move has no effect on the crawler until a reply shows it" {
+  section = each(Section.all)
+  expect_secret_kept((edit docs) => docs.move(section))
+}
+
+test "a release has no effect on the crawler until a reply shows it" {
+  release = each(Release.all)
+  expect_secret_kept((edit docs) => _ = docs.publish(release))
+}
+
+test "a widget has no effect on the crawler until a reply shows it" {
+  expect_secret_kept((edit docs) => docs.add_widget())
 }

@@ -70,6 +70,7 @@ pub fn Crawler.new(sitemap: [Text], take searches: List<F64>) -> Crawler {
 pub fn Crawler.choose(edit self, now: Int, habits: Habits) -> Choice? {
   claim identical(@index, old @index)
   claim @frontier.took_turn(old @frontier, result?.id, habits.excludes_families)
+  claim @frontier.stamped(old @frontier, result?.id, now)
 
   favorite = @favorite(now, habits)
   turn = try @frontier.take_turn(favorite?.id, habits.excludes_families, now)

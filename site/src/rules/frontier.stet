@@ -84,10 +84,18 @@ spec fn Frontier.remembers(self, before: Frontier) -> Bool {
     }
 }
 
+// The record of visits is as it was, except that `chosen` was visited at `now`.
+pub spec fn Frontier.stamped(self, before: Frontier, chosen: Int?, now: Int) -> Bool {
+  every id, known in @known {
+    known.last_visit == if chosen == id { some(now) } else { before.known.get(id)?.last_visit }
+  }
+}
+
 // The frontier has only learned things, and nobody's turn has been put off.
 pub spec fn Frontier.builds_on(self, before: Frontier) -> Bool {
   @remembers(before)
-    and every id in 0..before.known.size { @longest_wait(id) == before.longest_wait(id) }
+    and (every id in 0..before.known.size { @longest_wait(id) == before.longest_wait(id) })
+    and every id, known in @known { known.last_visit == before.known.get(id)?.last_visit }
 }
 
 // The turn went to `chosen`, which was open, and each other open address came closer to its own.
@@ -163,6 +171,7 @@ pub fn Frontier.first_unvisited(self, excludes: Bool) -> Size? {
 pub fn Frontier.take_turn(edit self, favorite: Int?, excludes: Bool, now: Int) -> Turn? {
   claim never panics
   claim @took_turn(old self, result?.id, excludes)
+  claim @stamped(old self, result?.id, now)
   claim if result is some(turn) { not turn.is_favorite or turn.id == favorite }
 
   turn = try @rota.take_turn(
