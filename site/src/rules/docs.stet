@@ -110,6 +110,24 @@ pub fn Docs.fetch(self, address: Str) -> Reply {
   :found(Fetched { page, home, revision: @revisions[page], links: @widget_links(page, address) })
 }
 
+// A reply gives nothing away about any page but the one that was asked for. So two sites give the
+// same reply if they agree on that page's text and home, and on the widgets.
+pub fn tells_of_one_page(here: Docs, there: Docs, address: Str) -> Bool {
+  claim result
+
+  if here.routes.page_at(address) != there.routes.page_at(address) { return true }
+  if here.routes.page_at(address) is some(page) {
+    is_alike = here.pages[page].slug == there.pages[page].slug
+      and here.pages[page].section == there.pages[page].section
+      and here.revisions[page] == there.revisions[page]
+      and here.home(Size(page)) == there.home(Size(page))
+      and here.widgets == there.widgets
+    if not is_alike { return true }
+  }
+
+  here.fetch(address) == there.fetch(address)
+}
+
 fn Docs.widget_links(self, page: Size, address: Str) -> List<Text> {
   if @pages[page].slug != catalog.front_slug { return [] }
   widget = @widgets.first_where(widget => widget.section == @pages[page].section) else return []

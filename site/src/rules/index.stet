@@ -56,6 +56,24 @@ fn Entry.refresh(edit self, fetched: Fetched, now: Int) -> Update {
   if has_changed { :changed } else if has_moved { :relocated } else { :unchanged }
 }
 
+// A visit teaches only whether a page has changed, and not how many times.
+pub fn learns_only_whether(
+  entry: Entry,
+  fetched: Fetched,
+  revision: Int,
+  now: Int,
+) -> ProofOnly<Bool> {
+  claim result
+
+  var one = copy entry, other = copy entry
+  is_same_update = one.refresh(fetched, now) == other.refresh(Fetched { ..fetched, revision }, now)
+  proof_only(
+    if fetched.revision != entry.revision and revision != entry.revision {
+      is_same_update and identical(Entry { ..one, revision }, other)
+    }
+  )
+}
+
 // The crawler's own guess at the chance that the page has changed since it was fetched.
 pub fn Entry.suspicion(self, now: Int) -> F64 {
   belief.chance_of_change(@belief.rate, clock.in_days(now - @fetched_at))
