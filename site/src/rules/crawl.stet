@@ -71,6 +71,11 @@ pub fn Crawl.advance(edit self, docs: Docs, now: Int, budget: Budget, habits: Ha
     }
   }
 
+  // A page that has moved gets its turns too, since a redirect's target is kept and never excluded.
+  claim every Docs.fetch(_, _) returned reply {
+    if reply is :redirect(target) { @crawler.frontier.protects(target) }
+  }
+
   claim if old @agrees_with(docs.routes) { @agrees_with(docs.routes) }
 
   if @log.first() is some(oldest) and oldest.at <= now - day { @log.pop_front() }

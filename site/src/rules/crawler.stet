@@ -108,6 +108,7 @@ fn Crawler.most_promising(self, now: Int, habits: Habits) -> Size? {
 pub fn Crawler.record(edit self, id: Int, reply: Reply, now: Int) -> Finding {
   claim @frontier.builds_on(old @frontier)
   claim @index.took_in(old @index, reply, now)
+  claim if reply is :redirect(target) { @frontier.protects(target) }
 
   match reply {
     :found(fetched) => @record_page(id, fetched, now)

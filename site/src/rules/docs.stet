@@ -110,6 +110,14 @@ pub fn Docs.fetch(self, address: Str) -> Reply {
   :found(Fetched { page, home, revision: @revisions[page], links: @widget_links(page, address) })
 }
 
+// A redirect leads straight to the page, so a crawler can't be sent round in circles.
+pub fn redirects_once(docs: Docs, address: Str) -> Bool {
+  claim result
+
+  :redirect(target) = docs.fetch(address) else return true
+  docs.fetch(target) is :found(fetched) and fetched.home == target
+}
+
 // A reply gives nothing away about any page but the one that was asked for. So two sites give the
 // same reply if they agree on that page's text and home, and on the widgets.
 pub fn tells_of_one_page(here: Docs, there: Docs, address: Str) -> Bool {

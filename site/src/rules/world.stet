@@ -7,7 +7,9 @@ import ./crawler { Habits, no_habits }
 import ./docs { Docs, Release }
 import ./freshness
 import ./history { Deed, History, Sample }
+import ./index { Index }
 import ./pacer { Budget }
+import ./routes { Routes }
 
 pub const first_budget = 30
 
@@ -27,10 +29,14 @@ pub type World {
 
 // Whatever has been moved, no two search entries have addresses that lead to the same page.
 pub proof fn one_entry_for_each_page(world: World) {
-  claim every a, first in world.ours.crawler.index.entries {
-    every b, second in world.ours.crawler.index.entries {
-      a == b
-        or world.docs.routes.page_at(first.address) != world.docs.routes.page_at(second.address)
+  claim lists_each_page_once(world.ours.crawler.index, world.docs.routes)
+  claim lists_each_page_once(world.rival.crawler.index, world.docs.routes)
+}
+
+spec fn lists_each_page_once(index: Index, routes: Routes) -> Bool {
+  every a, first in index.entries {
+    every b, second in index.entries {
+      a == b or routes.page_at(first.address) != routes.page_at(second.address)
     }
   }
 }
