@@ -2,7 +2,7 @@
 import ./clock { day, tick }
 import ./crawler { Choice, Crawler, Finding, Habits, Reason }
 import ./docs { Docs }
-import ./pacer { Budget, Pacer }
+import ./pacer { Budget, Pacer, spendable, visit_cost }
 import ./routes { Routes }
 
 // `id` is the address's, and `page` is the page that came back, if one did.
@@ -23,13 +23,12 @@ pub spec fn Crawl.agrees_with(self, routes: Routes) -> Bool {
   every page, entry in @crawler.index.entries { routes.page_at(entry.address) == page }
 }
 
-// The address is nearer its turn in the rota, or as near and the next visit is nearer. Neither
-// measure can fall below zero, so this can't go on forever.
-spec fn Crawl.is_nearer(self, before: Crawl, id: Int, now: Int) -> Bool {
-  (wait, wait_before) =
-    (@crawler.frontier.longest_wait(id), before.crawler.frontier.longest_wait(id))
-  wait < wait_before
-    or wait == wait_before and @pacer.most_refusals(now + tick) < before.pacer.most_refusals(now)
+// The most credit that can be earned, starting with the tick at `now`, before the address has its
+// turn. That's never zero, so it can't go on falling forever.
+pub spec fn Crawl.credit_to_turn(self, id: Int, now: Int) -> Int {
+  claim result > 0
+
+  @crawler.frontier.longest_wait(id) * visit_cost + @pacer.shortfall(now)
 }
 
 // Runs one tick, in which there may be a visit.
@@ -64,10 +63,12 @@ pub fn Crawl.advance(edit self, docs: Docs, now: Int, budget: Budget, habits: Ha
     @crawler.index.took_in(old @crawler.index, reply, now)
   }
 
-  // Each address that isn't excluded is either fetched or comes nearer to being fetched.
+  // Each address that isn't excluded is either fetched, or comes nearer to it by all that the tick
+  // has earned.
   claim every id, known in old @crawler.frontier.known {
     if old @crawler.frontier.is_open(id, habits.excludes_families) {
-      Docs.fetch(address: known.address) called or @is_nearer(old self, id, now)
+      Docs.fetch(address: known.address) called
+        or @credit_to_turn(id, now + tick) <= old @credit_to_turn(id, now) - spendable(budget)
     }
   }
 

@@ -11,8 +11,11 @@ pub const most_budget = 150
 // Visits an hour. It's never zero, since then no page would get another turn.
 pub type Budget = Int where least_budget <= it <= most_budget
 
+// The visits an hour that are really made on this budget.
+pub fn spendable(budget: Budget) -> Budget { min(budget, allowed_per_hour) }
+
 // Each tick earns a credit for each visit in the budget, so an hour's ticks pay for them all.
-const visit_cost = hour / tick
+pub const visit_cost = hour / tick
 
 pub type Pacer { credit: Int, next_allowed: Int, pub readonly visit_times: ProofOnly<List<Int>> }
   claim 0 <= @credit <= visit_cost
@@ -30,17 +33,21 @@ pub fn Pacer.new(now: Int) -> Pacer {
   Pacer { credit: 0, next_allowed: now, visit_times: proof_only([]) }
 }
 
-// No more ticks than this can be refused in a row, starting with the one at `now`.
-pub spec fn Pacer.most_refusals(self, now: Int) -> Int {
-  claim result >= 0
+// The credit that's still to be earned for the next visit, starting with the tick at `now`. A tick
+// that the site would refuse counts as the most that a tick can be worth.
+pub spec fn Pacer.shortfall(self, now: Int) -> Int {
+  claim result > 0
 
-  visit_cost - @credit + max(@next_allowed - now, 0)
+  max(visit_cost - @credit, 1 + max(@next_allowed - now, 0).ceil_div(tick) * allowed_per_hour)
 }
 
 // Is asked once a tick, and says whether to make a visit.
 pub fn Pacer.admit(edit self, now: Int, budget: Budget) -> Bool {
   claim @visit_times == if result { old @visit_times + [now] } else { old @visit_times }
-  claim result or @most_refusals(now + tick) < old @most_refusals(now)
+
+  // No credit that the site would let it spend is ever lost.
+  claim @shortfall(now + tick)
+    <= old @shortfall(now) - spendable(budget) + (if result { visit_cost } else { 0 })
 
   earned = @credit + budget
   if earned < visit_cost or now < @next_allowed {
