@@ -31,6 +31,25 @@ pub spec fn Crawl.credit_to_turn(self, id: Int, now: Int) -> Int {
   @crawler.frontier.longest_wait(id) * visit_cost + @pacer.shortfall(now)
 }
 
+// The time of every visit that has been made, oldest first.
+pub spec fn Crawl.visit_times(self) -> [Int] { @pacer.visit_times }
+
+pub spec fn Crawl.has_visited(self, id: Int, since: Int) -> Bool {
+  @crawler.frontier.known.get(id)?.last_visit is some(time) and time > since
+}
+
+// Nothing has been forgotten: no visit on the record, no address and no search entry. Any new visit
+// was made after `from`, and by `to`.
+pub spec fn Crawl.carries_on(self, before: Crawl, from: Int, to: Int) -> Bool {
+  (times, earlier) = (@visit_times(), before.visit_times())
+  times.size >= earlier.size
+    and (every i, time in times {
+      if i < earlier.size { time == earlier[i] } else { from < time <= to }
+    })
+    and @crawler.frontier.remembers(before.crawler.frontier)
+    and every page, _ in before.crawler.index.entries { @crawler.index.entries.has(page) }
+}
+
 // Runs one tick, in which there may be a visit.
 pub fn Crawl.advance(edit self, docs: Docs, now: Int, budget: Budget, habits: Habits) {
   // The site is asked for one address at most, and only with the pacer's leave.

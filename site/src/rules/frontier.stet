@@ -25,6 +25,7 @@ pub type Frontier {
 }
   claim @rota.size() == @known.size
   claim every address, id in @ids { id < @known.size and @known[id].address == address }
+  claim every id, known in @known { @ids.get(known.address) == id }
   claim every known in @known {
     if known.family is some(family) { family < @families.size }
   }
@@ -76,7 +77,7 @@ pub proof fn only_families_are_closed(frontier: Frontier, id: Size, excludes: Bo
 }
 
 // Every address that was known still is, and has kept its protection.
-spec fn Frontier.remembers(self, before: Frontier) -> Bool {
+pub spec fn Frontier.remembers(self, before: Frontier) -> Bool {
   @known.size >= before.known.size
     and (every id in 0..before.known.size { @known[id].address == before.known[id].address })
     and every address: Text {

@@ -26,6 +26,30 @@ pub type World {
   pub readonly history: History,
 }
   claim @ours.agrees_with(@docs.routes) and @rival.agrees_with(@docs.routes)
+  // Nothing swaps a crawler for another, or wipes its record of visits.
+  claim every method {
+    @now >= old @now
+      and @ours.carries_on(old @ours, old @now, @now)
+      and @rival.carries_on(old @rival, old @now, @now)
+  }
+  // Every fetch is on one of those records.
+  claim every method { Docs.fetch.calls.size <= @visit_count() - old @visit_count() }
+  // Only the passing of time has any effect on a crawler.
+  claim every method except [advance, step] { @now == old @now and @kept_secret(old self) }
+  // Only the maintainer changes a setting, so none can be used to tip a crawler off.
+  claim every method except [set_budget] { @budget == old @budget }
+  claim every method except [set_habits] { @habits == old @habits }
+
+spec fn World.visit_count(self) -> Int { @ours.visit_times().size + @rival.visit_times().size }
+
+// The figure is written out, so that the site's limit doesn't come from the code that keeps to it.
+pub proof fn visits_are_30_seconds_apart(world: World) {
+  claim are_apart(world.ours.visit_times(), 30) and are_apart(world.rival.visit_times(), 30)
+}
+
+spec fn are_apart(times: [Int], seconds: Int) -> Bool {
+  every i in 1..times.size { times[i] - times[i - 1] >= seconds }
+}
 
 // Whatever has been moved, no two search entries have addresses that lead to the same page.
 pub proof fn one_entry_for_each_page(world: World) {
@@ -79,13 +103,19 @@ fn sample(docs: Docs, ours: Crawl, rival: Crawl, now: Int) -> Sample {
 pub fn World.sample(self) -> Sample { sample(@docs, @ours, @rival, @now) }
 
 pub fn World.advance(edit self, ticks: Int) {
-  for _ in 0..ticks {
-    @now += tick
-    @docs.drift(@now)
-    @ours.advance(@docs, @now, @budget, @habits)
-    @rival.advance(@docs, @now, @budget, no_habits)
-    if @now % hour == 0 { @history.add_sample(@sample()) }
-  }
+  claim @now == old @now + max(ticks, 0) * tick
+
+  for _ in 0..ticks { @step() }
+}
+
+fn World.step(edit self) {
+  claim @now == old @now + tick
+
+  @now += tick
+  @docs.drift(@now)
+  @ours.advance(@docs, @now, @budget, @habits)
+  @rival.advance(@docs, @now, @budget, no_habits)
+  if @now % hour == 0 { @history.add_sample(@sample()) }
 }
 
 // The crawlers are told nothing of what the maintainer has done to the site.
@@ -95,8 +125,6 @@ spec fn World.kept_secret(self, before: World) -> Bool {
 
 // Returns how many pages were rewritten.
 pub fn World.publish(edit self, release: Release) -> Int {
-  claim @kept_secret(old self)
-
   @history.add_sample(@sample())
   count = @docs.publish(release)
   @note(:release(@docs.version.text()))
@@ -104,33 +132,29 @@ pub fn World.publish(edit self, release: Release) -> Int {
 }
 
 pub fn World.move(edit self, section: Section) {
-  claim @kept_secret(old self)
-
   @history.add_sample(@sample())
   @docs.move(section)
   @note(:move(section))
 }
 
-pub fn World.rewrite(edit self, page: Size) {
-  claim @kept_secret(old self)
-
-  @docs.rewrite(page)
-}
+pub fn World.rewrite(edit self, page: Size) { @docs.rewrite(page) }
 
 pub fn World.add_widget(edit self) {
-  claim @kept_secret(old self)
-
   widget = @docs.next_widget() else return
   @docs.add_widget()
   @note(:widget(widget))
 }
 
 pub fn World.set_budget(edit self, budget: Budget) {
+  claim @budget == budget
+
   @budget = budget
   @history.add_event(@now, :budget(budget))
 }
 
 pub fn World.set_habits(edit self, habits: Habits) {
+  claim @habits == habits
+
   @habits = habits
   @history.add_event(@now, :habits)
 }
