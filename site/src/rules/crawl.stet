@@ -13,6 +13,7 @@ pub type Crawl { pub readonly crawler: Crawler, pub readonly log: Deque<Visit>, 
 
 pub fn Crawl.new(docs: Docs, now: Int) -> Crawl {
   claim result.crawler.index.entries.is_empty()
+  claim result.is_at(now)
 
   crawler = Crawler(docs.sitemap(), docs.pages.map(page => F64(page.searches)))
   Crawl { crawler, log: Deque(), pacer: Pacer(now) }
@@ -34,8 +35,17 @@ pub spec fn Crawl.credit_to_turn(self, id: Int, now: Int) -> Int {
 // The time of every visit that has been made, oldest first.
 pub spec fn Crawl.visit_times(self) -> [Int] { @pacer.visit_times }
 
+spec fn Crawl.last_visit(self, id: Int) -> Int? { @crawler.frontier.known.get(id)?.last_visit }
+
 pub spec fn Crawl.has_visited(self, id: Int, since: Int) -> Bool {
-  @crawler.frontier.known.get(id)?.last_visit is some(time) and time > since
+  @last_visit(id) is some(time) and time > since
+}
+
+// The tick at `now` is the latest that it has run. So no visit is dated later, and the next is no
+// more than one visit's credit away.
+pub spec fn Crawl.is_at(self, now: Int) -> Bool {
+  @pacer.shortfall(now + tick) <= visit_cost
+    and every id in 0..@crawler.frontier.known.size { not @has_visited(id, now) }
 }
 
 // Nothing has been forgotten: no visit on the record, no address and no search entry. Any new visit
@@ -46,8 +56,37 @@ pub spec fn Crawl.carries_on(self, before: Crawl, from: Int, to: Int) -> Bool {
     and (every i, time in times {
       if i < earlier.size { time == earlier[i] } else { from < time <= to }
     })
+    and (every id in 0..@crawler.frontier.known.size {
+      @last_visit(id) == before.last_visit(id) or @has_visited(id, from)
+    })
     and @crawler.frontier.remembers(before.crawler.frontier)
     and every page, _ in before.crawler.index.entries { @crawler.index.entries.has(page) }
+}
+
+// Between `from` and `to`, the address has had its turn. Or else it has moved up a place for each
+// visit that went to another, and has come nearer at a pace of at least `per_hour` visits.
+pub spec fn Crawl.kept_pace(
+  self,
+  before: Crawl,
+  id: Int,
+  from: Int,
+  to: Int,
+  per_hour: Int,
+) -> Bool {
+  visits = @visit_times().size - before.visit_times().size
+  @has_visited(id, from)
+    or @crawler.frontier.longest_wait(id) <= before.crawler.frontier.longest_wait(id) - visits
+      and tick * @credit_to_turn(id, to + tick)
+        <= tick * before.credit_to_turn(id, from + tick) - (to - from) * per_hour
+}
+
+// That's so of each address that can't be excluded, which covers every search entry's.
+pub spec fn Crawl.kept_turns(self, before: Crawl, from: Int, to: Int, per_hour: Int) -> Bool {
+  @carries_on(before, from, to) and every id, known in before.crawler.frontier.known {
+    if before.crawler.frontier.protects(known.address) {
+      @kept_pace(before, id, from, to, per_hour)
+    }
+  }
 }
 
 // Runs one tick, in which there may be a visit.
@@ -97,6 +136,7 @@ pub fn Crawl.advance(edit self, docs: Docs, now: Int, budget: Budget, habits: Ha
   }
 
   claim if old @agrees_with(docs.routes) { @agrees_with(docs.routes) }
+  claim if old @is_at(now - tick) { @is_at(now) }
 
   if @log.first() is some(oldest) and oldest.at <= now - day { @log.pop_front() }
   if not @pacer.admit(now, budget) { return }

@@ -60,6 +60,7 @@ pub type Crawler {
 
 pub fn Crawler.new(sitemap: [Text], take searches: List<F64>) -> Crawler {
   claim result.index.entries.is_empty()
+  claim every known in result.frontier.known { known.last_visit is none }
 
   var frontier = Frontier()
   for address in sitemap { _ = frontier.add(address) }

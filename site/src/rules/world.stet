@@ -8,7 +8,7 @@ import ./docs { Docs, Release }
 import ./freshness
 import ./history { Deed, History, Sample }
 import ./index { Index }
-import ./pacer { Budget }
+import ./pacer { Budget, spendable }
 import ./routes { Routes }
 
 pub const first_budget = 30
@@ -26,12 +26,9 @@ pub type World {
   pub readonly history: History,
 }
   claim @ours.agrees_with(@docs.routes) and @rival.agrees_with(@docs.routes)
-  // Nothing swaps a crawler for another, or wipes its record of visits.
-  claim every method {
-    @now >= old @now
-      and @ours.carries_on(old @ours, old @now, @now)
-      and @rival.carries_on(old @rival, old @now, @now)
-  }
+  claim @ours.is_at(@now) and @rival.is_at(@now)
+  // Nothing swaps a crawler for another, wipes its record of visits or puts off a page's turn.
+  claim every method { @follows(old self, spendable(old @budget)) }
   // Every fetch is on one of those records.
   claim every method { Docs.fetch.calls.size <= @visit_count() - old @visit_count() }
   // Only the passing of time has any effect on a crawler.
@@ -39,6 +36,20 @@ pub type World {
   // Only the maintainer changes a setting, so none can be used to tip a crawler off.
   claim every method except [set_budget] { @budget == old @budget }
   claim every method except [set_habits] { @habits == old @habits }
+
+// Time has only run forward since `before`, and both crawlers have carried on from where they were,
+// at a pace of at least `per_hour` visits.
+spec fn World.follows(self, before: World, per_hour: Int) -> Bool {
+  @now >= before.now
+    and @ours.kept_turns(before.ours, before.now, @now, per_hour)
+    and @rival.kept_turns(before.rival, before.now, @now, per_hour)
+}
+
+// So what's claimed of each call is true of any run of calls, at the slowest pace among them.
+pub proof fn runs_join(first: World, second: World, third: World, earlier: Int, later: Int) {
+  require second.follows(first, earlier), third.follows(second, later)
+  claim third.follows(first, min(earlier, later))
+}
 
 spec fn World.visit_count(self) -> Int { @ours.visit_times().size + @rival.visit_times().size }
 
@@ -71,8 +82,10 @@ pub fn World.new(seed: Int, topic_count: Size = catalog.topics.size) -> World {
   docs.add_widget()
   docs.add_widget()
   var crawl = Crawl(docs, -past)
-  for step in 1..=past / tick {
-    now = step * tick - past
+  for done in 0..past / tick {
+    invariant crawl.is_at(done * tick - past)
+
+    now = (done + 1) * tick - past
     docs.drift(now)
     crawl.advance(docs, now, first_budget, no_habits)
     if now >= -2 * day and now % hour == 0 { history.add_sample(sample(docs, crawl, crawl, now)) }
@@ -110,6 +123,13 @@ pub fn World.advance(edit self, ticks: Int) {
 
 fn World.step(edit self) {
   claim @now == old @now + tick
+
+  // An address whose family is still under watch gets its turns too, for as long as it's open.
+  claim every id in 0..old @ours.crawler.frontier.known.size {
+    if old @ours.crawler.frontier.is_open(id, @habits.excludes_families) {
+      @ours.kept_pace(old @ours, id, old @now, @now, spendable(@budget))
+    }
+  }
 
   @now += tick
   @docs.drift(@now)
