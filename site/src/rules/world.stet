@@ -39,7 +39,7 @@ pub type World {
 
 // Time has only run forward since `before`, and both crawlers have carried on from where they were,
 // at a pace of at least `per_hour` visits.
-spec fn World.follows(self, before: World, per_hour: Int) -> Bool {
+pub spec fn World.follows(self, before: World, per_hour: Int) -> Bool {
   @now >= before.now
     and @ours.kept_turns(before.ours, before.now, @now, per_hour)
     and @rival.kept_turns(before.rival, before.now, @now, per_hour)

@@ -1,6 +1,5 @@
 import ./freshness
-
-fn run(edit world: World, seconds: Int) { world.advance(seconds / tick) }
+import ./helpers { Step, run, take_step }
 
 // The mean outdated share on the full site, over the second and third weeks.
 fn settled_share(habits: Habits, budget: Budget = first_budget) -> F64 {
@@ -70,16 +69,6 @@ test "on the smallest budget, even the least-read page gets its turn" {
   }
 }
 
-type Step =
-  | wait(Hours)
-  | publish(Release)
-  | move(Section)
-  | add_widget
-  | budget(Budget)
-  | habits(Habits)
-
-type Hours = Int where 0 <= it <= 4
-
 // Follows an address as a reader's browser would, and returns the address that it ends at.
 fn landing(docs: Docs, address: Str) -> Text {
   match docs.fetch(address) {
@@ -93,15 +82,7 @@ test "whatever the maintainer does, the rules hold and the index catches up" (st
   set_time_limit(120s)
   var world = World(1, topic_count: 1)
   for step in steps {
-    match step {
-      :wait(hours) => run(edit world, hours * hour)
-      :publish(release) => _ = world.publish(release)
-      :move(section) => world.move(section)
-      :add_widget => world.add_widget()
-      :budget(budget) => world.set_budget(budget)
-      :habits(habits) => world.set_habits(habits)
-    }
-
+    take_step(edit world, step)
     entries = world.ours.crawler.index.entries.values()
     expect entries.size == 68
     expect Set.of(entries.map(entry => landing(world.docs, entry.address))).size == 68

@@ -5,7 +5,7 @@ import ../rules/catalog
 import ../rules/clock
 import ../rules/freshness { Standing }
 import ../rules/index { Entry }
-import ../rules/pacer { allowed_per_hour }
+import ../rules/promise { Promise }
 import ../rules/wording
 import ../simulation
 
@@ -67,7 +67,7 @@ view Learning(page: Size, entry: Entry, true_rate: F64) {
         {wording.percent(simulation.world.ours.crawler.suspicion(page, simulation.world.now))}
       </dd>
     </dl>
-    <Promise address={entry.address}/>
+    <NextTurn page={page}/>
   </div>
 }
 
@@ -92,10 +92,8 @@ fn across_bars(rate: F64) -> F64 {
   100.0 * (0.5 + belief.position_of(rate) * (count - 1.0)) / count
 }
 
-view Promise(address: Str) {
-  frontier = simulation.world.ours.crawler.frontier
-  visits = frontier.longest_wait(frontier.id_of(address) else return) + 1
-  days = visits.ceil_div(24 * min(simulation.world.budget, allowed_per_hour))
+view NextTurn(page: Size) {
+  Promise { visits, days } = promise.for_page(simulation.world, page) else return
 
   <p class="note" id="promise">
     "Even if it's never a priority, it has a turn within {visits.with_commas()} visits: {days.with_noun("day", "days")} on this budget."

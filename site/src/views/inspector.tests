@@ -83,3 +83,25 @@ test "the promise counts only the visits that the site allows" {
   expect visits.ceil_div(120 * 24) != visits.ceil_div(150 * 24)
   expect text_of(tab, "#promise").ends_with("{visits.ceil_div(120 * 24)} days on this budget.")
 }
+
+test "a page that's left until the last day of its promise is fetched on that day" {
+  // The twin only picks a page that has to wait. All that's expected is read from the screen.
+  (start, waited) = (twin_after(0), twin_after(1))
+  page = start.ours.crawler.index.entries.keys().first_where(id => {
+    promise.for_page(start, id)?.days == 2 and waited.ours.crawler.index.entries[id].fetched_at <= 0
+  }) else panic("some page should be left until its second day")
+
+  tab = open_paused()
+  tab.type("Search the docs", start.docs.home(page))
+  tab.press("enter")
+  expect text_of(tab, "#inspector h2") == start.docs.pages[page].title
+  tab.click("Edit this page")
+  for left in ["2 days", "1 day"] {
+    expect text_of(tab, "#promise").ends_with("visits: {left} on this budget.")
+    expect text_of(tab, "#inspector .standing") == "Old answer"
+    expect text_of(tab, "#indexed .note").ends_with(" days ago")
+    tab.click("Skip a day")
+  }
+
+  expect not text_of(tab, "#indexed .note").ends_with(" days ago")
+}

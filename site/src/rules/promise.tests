@@ -1,0 +1,80 @@
+import ./catalog { Section }
+import ./helpers { Step, run, take_step }
+import ./pacer { Budget }
+
+// Takes each page's promise, and then runs the world until every one has had its turn, counting the
+// visits as they're logged. `meddle` is called each hour. Returns the fewest visits left to spare.
+fn expect_kept(edit world: World, meddle: fn(edit World)) -> Int {
+  start = world.now
+  var owed = Map<Text, Promise>(), visits = 0, least_spare = Int.max_value()
+  for page, entry in world.ours.crawler.index.entries {
+    owed[entry.address] = for_page(world, page) else panic("a listed page has a promise")
+  }
+
+  expect owed.size == world.docs.pages.size
+  last_day = owed.values().map(promise => promise.days).max() else 0
+  while not owed.is_empty() and world.now - start < last_day * 86400 {
+    if world.now % 3600 == 0 { meddle(edit world) }
+    world.advance(1)
+    address = world.ours.fetched_at(world.now) else continue
+    visits += 1
+    promise = owed.swap_remove(address) else continue
+    expect visits <= promise.visits and world.now - start <= promise.days * 86400
+    least_spare = min(least_spare, promise.visits - visits)
+  }
+
+  expect owed.is_empty()
+  least_spare
+}
+
+test "every page of the full site has its turn in time, and some need every visit" {
+  set_time_limit(120s)
+  var world = World(1)
+  run(edit world, day)
+  expect expect_kept(edit world, (edit _) => {}) == 0
+}
+
+test "a promise is kept when the budget has just been changed" {
+  (from, to) = (Budget(each(5, 150)), Budget(each(5, 7, 119, 120, 121, 150)))
+  var world = World(1, topic_count: 2)
+  world.set_budget(from)
+  run(edit world, hour + 10)
+  world.set_budget(to)
+  _ = expect_kept(edit world, (edit _) => {})
+}
+
+test "a promise is kept whatever is done, short of lowering the budget" (
+  earlier: List<Step>,
+  later: List<Step>,
+) {
+  set_time_limit(120s)
+  var world = World(1, topic_count: 1), steps = copy later
+  for step in earlier { take_step(edit world, step) }
+  budget = world.budget
+  _ = expect_kept(edit world, (edit running) => {
+    match steps.pop() {
+      none | some(:wait(_)) => {}
+      some(:budget(other)) => running.set_budget(max(other, budget))
+      some(step) => take_step(edit running, step)
+    }
+  })
+}
+
+test "a page that has moved is fetched at its new address within three visits of its turn" {
+  var world = World(1, topic_count: 1)
+  for section in Section.all { world.move(section) }
+  var due = List<Int>(), visits = 0
+  for page in 0..68 { due.push((for_page(world, page)?.visits else 0) + 3) }
+  while visits < (due.max() else 0) {
+    world.advance(1)
+    if world.ours.fetched_at(world.now) is none { continue }
+    visits += 1
+    for page, entry in world.ours.crawler.index.entries {
+      if visits >= due[page] { expect entry.address == world.docs.home(page) }
+    }
+  }
+}
+
+test "a page that isn't listed has no promise" {
+  expect for_page(World(1, topic_count: 1), 68) is none
+}
