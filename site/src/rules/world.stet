@@ -32,7 +32,9 @@ pub type World {
   // Every fetch is on one of those records.
   claim every method { Docs.fetch.calls.size <= @visit_count() - old @visit_count() }
   // Only the passing of time has any effect on a crawler.
-  claim every method except [advance, step] { @now == old @now and @kept_secret(old self) }
+  claim every method except [advance, tick_by_tick, step] {
+    @now == old @now and @kept_secret(old self)
+  }
   // Only the maintainer changes a setting, so none can be used to tip a crawler off.
   claim every method except [set_budget] { @budget == old @budget }
   claim every method except [set_habits] { @habits == old @habits }
@@ -121,6 +123,14 @@ pub fn World.advance(edit self, ticks: Int) {
   for _ in 0..ticks { @step() }
 }
 
+// The page never calls this. It shows that `advance` is only so many steps, so that a proof about
+// one step covers all that it does.
+pub fn World.tick_by_tick(edit self, ticks: Int) {
+  claim same as World.advance
+
+  for _ in 0..ticks { @step() }
+}
+
 fn World.step(edit self) {
   claim @now == old @now + tick
 
@@ -136,6 +146,26 @@ fn World.step(edit self) {
   @ours.advance(@docs, @now, @budget, @habits)
   @rival.advance(@docs, @now, @budget, no_habits)
   if @now % hour == 0 { @history.add_sample(@sample()) }
+}
+
+// Runs a step of two worlds that have the same crawler, time and settings, and may differ in all
+// else. Our crawler asks both sites for the same address, and comes out the same unless they give
+// different replies. So it learns nothing from the rest of the site, the score or the old crawler.
+pub fn keeps_ours_in_the_dark(take one: World, take other: World) -> ProofOnly<Bool> {
+  claim result
+
+  spec is_alike = identical(one.ours, other.ours)
+    and (one.now, one.budget, one.habits) == (other.now, other.budget, other.habits)
+  one.step()
+  other.step()
+  asked = one.ours.fetched_at(one.now)
+  is_asked_of_both = asked == other.ours.fetched_at(other.now)
+  is_told_apart = asked is some(address) and one.docs.fetch(address) != other.docs.fetch(address)
+  proof_only(
+    if is_alike {
+      is_asked_of_both and (is_told_apart or identical(one.ours, other.ours))
+    }
+  )
 }
 
 // The crawlers are told nothing of what the maintainer has done to the site.

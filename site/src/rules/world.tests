@@ -104,3 +104,34 @@ test "the old crawler always has the same budget as ours" {
   run(edit world, day)
   expect (world.ours.log.size, world.rival.log.size) == (1800, 1800)
 }
+
+test "nothing that's done to the site reaches ours before a reply shows it" (
+  shared: List<Step>,
+  secret: List<Step>,
+) {
+  set_time_limit(120s)
+  var world = World(1, topic_count: 1)
+  for step in shared { take_step(edit world, step) }
+  var twin = copy world
+  for step in secret {
+    if step is :publish(_) | :move(_) | :rewrite(_) | :add_widget { take_step(edit twin, step) }
+  }
+
+  for _ in 0..2 * hour / tick {
+    world.advance(1)
+    twin.advance(1)
+    asked = world.ours.fetched_at(world.now)
+    expect twin.ours.fetched_at(twin.now) == asked
+    if asked is some(address) and twin.docs.fetch(address) != world.docs.fetch(address) { return }
+    expect twin.ours.crawler == world.ours.crawler
+  }
+}
+
+test "advancing by several ticks is just that many steps" {
+  ticks = each(-1, 0, 1, 400)
+  var world = World(1, topic_count: 1), twin = copy world
+  world.advance(ticks)
+  twin.tick_by_tick(ticks)
+  expect world.now == max(ticks, 0) * 10 and twin.now == world.now
+  expect twin.ours.crawler == world.ours.crawler and twin.rival.crawler == world.rival.crawler
+}
