@@ -20,7 +20,7 @@ pub table Speed | label: Str | hint: Str             | pace: Int {
   fast          | "Fast"     | "A day a second"      | day
 }
 
-pub var world = World(seed)
+pub var world = opening_world()
 pub var speed = Speed.steady
 pub var is_running = not Window.matches_media("(prefers-reduced-motion: reduce)")
 
@@ -32,6 +32,9 @@ pub var selected = most_searched(@world)
 
 pub live ours = freshness.tally(@world.docs, @world.ours.crawler.index)
 pub live rival = freshness.tally(@world.docs, @world.rival.crawler.index)
+
+// This is only for the first value of `world`.
+fn opening_world() -> World { World(seed) }
 
 task run {
   run while @is_running

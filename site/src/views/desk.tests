@@ -115,3 +115,21 @@ test "no family is announced while the crawler doesn't exclude any" {
   tab.click("Skip a day")
   expect tab.count(css(".toast")) == 0
 }
+
+test "changing a setting midway keeps the clock, and all that both crawlers have done" {
+  tab = open_paused()
+  tab.click("Skip a day")
+  var twin = twin_after(1)
+  before = text_of(tab, "#our-visits, #rival-visits")
+  tab.type("Visit budget", "45")
+  tab.click("Weigh by readers")
+  expect text_of(tab, "#clock") == "Day 2, 00:00"
+  expect text_of(tab, "#our-visits, #rival-visits") == before
+  expect_score(tab, twin)
+
+  tab.click("Skip a day")
+  twin.set_budget(45)
+  twin.set_habits(Habits { weighs_readers: false })
+  twin.advance(ticks_a_day)
+  expect_score(tab, twin)
+}
