@@ -1,4 +1,6 @@
 import ./catalog { Section }
+import ./crawler { Habits }
+import ./docs { Release }
 import ./helpers { Step, run, take_step }
 import ./pacer { Budget }
 
@@ -77,4 +79,19 @@ test "a page that has moved is fetched at its new address within three visits of
 
 test "a page that isn't listed has no promise" {
   expect for_page(World(1, topic_count: 1), 68) is none
+}
+
+// No proof rules out a panic, which would stop the clock, and generated runs are short.
+test "promises are still kept after a year of moves, releases and changes of habit" {
+  set_time_limit(120s)
+  var world = World(1, topic_count: 1)
+  for week in 0..52 {
+    world.add_widget()
+    world.move(Section.all[week % Section.all.size])
+    _ = world.publish(Release.all[week % Release.all.size])
+    world.set_habits(Habits { learns_rates: week % 2 == 0, excludes_families: week % 5 != 0 })
+    run(edit world, 7 * day)
+  }
+
+  _ = expect_kept(edit world, (edit _) => {})
 }

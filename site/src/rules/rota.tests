@@ -42,3 +42,28 @@ test "a flood of new favorites doesn't make anyone wait longer than was promised
 
   expect (waited, promised) == (25, 25)
 }
+
+type Id = Int where 0 <= it < 6
+type Call = join | turn(favorite: Id?, closed: Id)
+
+test "of any five turns in a row, one goes to the open id that has waited longest" (
+  calls: List<Call>,
+) {
+  // When each id joined, or last had a turn.
+  var rota = rota_of(3), waiting_since: List<Int> = [-3, -2, -1], others_in_a_row = 0
+  for time, call in calls + calls + calls {
+    :turn(favorite, closed) = call else {
+      rota.join()
+      waiting_since.push(time)
+      continue
+    }
+
+    open = List.filled_by(waiting_since.size, id => Int(id)).filter(id => id != closed)
+    turn = rota.take_turn(favorite, id => id != closed) else panic("two ids are open")
+    is_longest = turn.id == open.min_by(id => waiting_since[id])
+    expect open.has(turn.id) and (is_longest or turn.id == favorite)
+    others_in_a_row = if is_longest { 0 } else { others_in_a_row + 1 }
+    expect others_in_a_row < 5
+    waiting_since[turn.id] = time
+  }
+}
