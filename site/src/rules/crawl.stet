@@ -10,6 +10,16 @@ pub data Visit { key at: Int, id: Int, page: Size?, reason: Reason, finding: Fin
 
 // `log` has the last day's visits, oldest first.
 pub type Crawl { pub readonly crawler: Crawler, pub readonly log: Deque<Visit>, pacer: Pacer }
+  // The world's claims take these two records on trust, so no method may add to one without a
+  // fetch.
+  claim every method {
+    every id, known in @crawler.frontier.known {
+      known.last_visit == old @last_visit(id) or Docs.fetch(address: known.address) called
+    }
+  }
+  claim every method {
+    if Docs.fetch never called { @log.last() is none or @log.last() == old @log.last() }
+  }
 
 pub fn Crawl.new(docs: Docs, now: Int) -> Crawl {
   claim result.crawler.index.entries.is_empty()
@@ -100,20 +110,18 @@ pub fn Crawl.advance(edit self, docs: Docs, now: Int, budget: Budget, habits: Ha
   claim @pacer.visit_times == old @pacer.visit_times + [now]
     or @pacer.visit_times == old @pacer.visit_times and Docs.fetch never called
 
-  // An address is only marked as visited when it has been fetched.
+  // A visit is marked with the time of its fetch.
   claim every id, known in @crawler.frontier.known {
     known.last_visit == old @crawler.frontier.known.get(id)?.last_visit
       or known.last_visit == now and Docs.fetch(address: known.address) called
   }
 
-  // The log gains a visit just when there's a fetch.
+  // Each fetch is logged.
   claim every Docs.fetch(_, address) returned _ {
     @log.last() is some(visit)
       and visit.at == now
       and @crawler.frontier.known.get(visit.id)?.address == address
   }
-
-  claim if Docs.fetch never called { @log.last() is none or @log.last() == old @log.last() }
 
   // A search entry changes only when its page has been fetched, and then to what was fetched.
   claim if Docs.fetch never called { identical(@crawler.index, old @crawler.index) }

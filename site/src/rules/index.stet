@@ -58,19 +58,20 @@ fn Entry.refresh(edit self, fetched: Fetched, now: Int) -> Update {
 
 // A visit teaches only whether a page has changed, and not how many times.
 pub fn learns_only_whether(
-  entry: Entry,
+  index: Index,
   fetched: Fetched,
   revision: Int,
   now: Int,
 ) -> ProofOnly<Bool> {
   claim result
 
-  var one = copy entry, other = copy entry
-  is_same_update = one.refresh(fetched, now) == other.refresh(Fetched { ..fetched, revision }, now)
+  listed = index.entries.get(fetched.page)?.revision
+  if listed == fetched.revision or listed == revision { return proof_only(true) }
+  var one = copy index, other = copy index
+  is_same_update = one.store(fetched, now) == other.store(Fetched { ..fetched, revision }, now)
   proof_only(
-    if fetched.revision != entry.revision and revision != entry.revision {
-      is_same_update and identical(Entry { ..one, revision }, other)
-    }
+    is_same_update
+      and identical(Entry { ..one.entries[fetched.page], revision }, other.entries[fetched.page])
   )
 }
 
