@@ -18,23 +18,33 @@ Press `?` for a guide and the keys. Nothing is saved, and every run starts from 
 
 ## The rules, and what's proved
 
-The proofs are about the files in site/src/rules, and say nothing of a call that panics.
+The proofs are about the files in site/src/rules. What they say of the world is claimed of each of its methods, including any that's added later.
 
 | Rule | What's proved | Where |
 |-|-|-|
-| Visits never exceed the site's allowed rate. | Any two of a crawler's fetches are at least 30 simulated seconds apart, whatever is done to the budget. A redirect's target costs a visit of its own. | pacer, crawl |
-| The crawler knows about a change only after fetching it. | A search entry changes only when its page is fetched, and then to what was fetched. A release, a move, an edit by hand or a new widget leaves both crawlers exactly as they were. | index, crawl, world |
-| Every known page outside an excluded family eventually gets another turn. | At each tick, every address that isn't excluded is either fetched or comes strictly nearer to it, by a measure that can't fall below zero. That holds however many addresses are discovered. A search entry's own address is never excluded. | rota, frontier, crawler, crawl |
-| Addresses that redirect to one page make one search entry. | No two entries have addresses that lead to the same page, even partway through a move, or after a move back. No search lists a page twice. | docs, world, search |
+| Visits never exceed the site's allowed rate. | Any two of a crawler's fetches are at least 30 simulated seconds apart, whatever is done to the budget or the habits. Each goes on the crawler's record, at the world's own time, and no method of the world can wipe that record or swap the crawler. A redirect's target costs a visit of its own. | pacer, crawl, world |
+| The crawler knows about a change only after fetching it. | Put your crawler in any two worlds with the same time and settings. At the next tick it asks both for the same address, and unless the replies differ it comes out the same in every part, its guesses included. A reply depends only on its own page and the widgets, and the rate that's learned for a page depends only on whether it had changed, not how often. A search entry changes only when its page is fetched, and then to what was fetched. Nothing but the passing of time has any effect on either crawler. | index, docs, crawl, world |
+| Every known page outside an excluded family eventually gets another turn. | At each tick of the world, every address that your crawler hasn't excluded is either fetched or comes nearer to it, at the budget's pace, by a measure that can't reach zero. That holds however many addresses are discovered. A search entry's own address is never excluded, and nor is a redirect's target, which is the page itself. The old crawler keeps to the same pace for those. | rota, frontier, crawler, crawl, world |
+| The inspector's promise is kept. | Every listed page has a promise. The address that the search has for it is fetched within the promised visits, whatever is done meanwhile, and within the promised days unless the budget is lowered. | promise |
+| Addresses that redirect to one page make one search entry. | In either index, no two entries have addresses that lead to the same page, even partway through a move, or after a move back. No entry is ever dropped, and no search lists a page twice. | docs, world, search |
+
+The claims in app.stet cover every handler on the page. None can fetch from the site or run a crawler except through the world, and the page starts over only once the maintainer has agreed.
+
+The proofs stop here:
+
+- They say nothing of a call that panics or never ends. Giving out a turn is proved not to panic, but the rest of a tick is only tested, for up to a simulated year. Indexes and sums that aren't proved safe are checked at run time.
+- The page could still replace its whole world, with an earlier copy or by calling `opening_world` again, and so could a function in world.stet that isn't a method. Tests check that changing a setting doesn't.
+- What the crawlers know at the start, which is the sitemap, the readership and 15 days of visits, isn't covered by the proof about two worlds.
+- They take `Routes.page_at` as the truth about where an address leads.
 
 These are only tested:
 
-- That the world runs each crawler at every tick, and gives it the right time and budget.
-- That the crawler's choice of visits doesn't depend on an edit that it hasn't fetched.
-- That the budget is spent in full, that every page gets an entry, and that it's the address that has waited longest that gets the fair turn.
+- That the page moves the world on at the chosen speed, and passes on what the maintainer does.
+- That the budget isn't overspent, that every page gets an entry, and that it's the address that has waited longest that gets the fair turn.
+- That some page needs every visit that it was promised, and that a page that has moved is fetched at its new address within a few visits of its old address's turn.
 - That the learned rates come near the true ones, that each habit helps, and that the new crawler at least halves the old one's outdated share on this site.
 - That each widget's family is noticed, and that the error pages, which look like one, are kept.
-- All that the page shows: the outdated share, the map, the chart and the tables. Page tests compare them with a twin of the simulation.
+- All that the page shows: the outdated share, the map, the chart, the tables and the promise's words. Page tests compare them with a twin of the simulation.
 
 To check it all, run `stet prove --thorough` and `stet test --thorough --scripts`.
 
@@ -44,6 +54,7 @@ To check it all, run `stet prove --thorough` and `stet test --thorough --scripts
 - A fetched page gives a lasting id and its canonical address, as many real sites' pages do. That's how one entry follows a page through a move.
 - The site allows 120 visits an hour. The budget runs from 5 to 150, and is never zero, since then no page would get another turn. The old crawler is a what-if, so its visits don't count against yours.
 - At least one visit in five goes to the address that has waited longest. A page that few read can still wait for weeks.
+- A page's turn is a visit to the address that the search has for it. If the page has moved, that finds a redirect, and a later visit fetches it.
 - Addresses that differ only in a query's value are a family. One is excluded once 12 of them have shown a page that lives elsewhere, and none has been a page's own. Neither crawler follows links to more than 400 in a family, which keeps memory bounded.
 - Once one page has moved, your crawler suspects the rest of its folder, but changes no entry until it has fetched that page.
 - The old crawler has run for 15 days when the page opens, and yours inherits what it saw.
