@@ -97,3 +97,12 @@ test "a table keeps up while time runs, and is exact again when it stops" {
   tab.click("Pause")
   expect row(tab, 1)[0] == text_of(tab, "#clock")
 }
+
+test "the visits that a moved section's redirects cost are counted as that section's" {
+  tab = open_paused()
+  tab.type("Move a section", "api")
+  tab.click("Move /api to /reference")
+  tab.click("Skip a day")
+  expect row(tab, 3)[..2] == ["API reference", "/reference"]
+  expect row(tab, 3)[4] == "64.0%"
+}
