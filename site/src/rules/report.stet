@@ -1,7 +1,7 @@
 // The rows of the console's tables.
 import fields { Fields }
 import ./catalog { Section }
-import ./crawl { Crawl }
+import ./crawl { Crawl, Visit }
 import ./crawler { Finding }
 import ./freshness
 import ./frontier { Family }
@@ -66,21 +66,25 @@ pub fn pages(world: World) -> List<PageRow> {
 pub fn sections(world: World) -> List<SectionRow> {
   docs = world.docs
   all_searches = docs.pages.sum(page => page.searches)
+  visited = world.ours.log.into_list().map(visit => section_of(world, visit))
   Section.all.map(section => {
     tally = freshness.tally(docs, world.ours.crawler.index, section)
-    visits = world.ours.log.count(
-      visit => visit.page is some(page) and docs.pages[page].section == section
-    )
     SectionRow {
       section: section.label,
       folder: docs.folder(section),
       pages: docs.pages.count(page => page.section == section),
       search_share: F64(tally.searches) / F64(all_searches),
-      visit_share: F64(visits) / F64(max(world.ours.log.size, 1)),
+      visit_share: F64(visited.count(other => other == section)) / F64(max(visited.size, 1)),
       outdated: tally.share(),
       rival_outdated: freshness.tally(docs, world.rival.crawler.index, section).share(),
     }
   })
+}
+
+// The section that the visit's address leads to, even if all that came back was a redirect.
+fn section_of(world: World, visit: Visit) -> Section? {
+  page = try world.docs.routes.page_at(world.ours.crawler.frontier.known[visit.id].address)
+  world.docs.pages[page].section
 }
 
 pub fn families(world: World) -> List<FamilyRow> {

@@ -1,7 +1,7 @@
 import test_tabs { BrowserTab, css, role, wait }
 import ../helpers { is_outdated, open_paused, text_of, ticks_a_day, twin_after }
 import ../rules/catalog { Section }
-import ../rules/crawl { Crawl }
+import ../rules/crawl { Crawl, Visit }
 
 with test_tabs
 
@@ -19,6 +19,14 @@ fn outdated_in(world: World, crawl: Crawl, ids: [Size]) -> Text {
   )
 }
 
+// The page that a reader ends at, starting from the visit's address.
+fn landing(world: World, visit: Visit) -> Size {
+  var reply = world.docs.fetch(world.ours.crawler.frontier.known[visit.id].address)
+  if reply is :redirect(target) { reply = world.docs.fetch(target) }
+  :found(fetched) = reply else panic("every known address leads to a page")
+  fetched.page
+}
+
 test "each section's row adds up its own pages" {
   tab = open_paused()
   tab.click("Move /guides to /learn")
@@ -34,7 +42,7 @@ test "each section's row adds up its own pages" {
       section.folders[if section == :guides { 1 } else { 0 }],
       "{ids.size}",
       ratio(ids.sum(id => pages[id].searches), pages.sum(page => page.searches)),
-      ratio(twin.ours.log.count(visit => visit.page is some(id) and ids.has(id)), 720),
+      ratio(twin.ours.log.count(visit => ids.has(landing(twin, visit))), 720),
       outdated_in(twin, twin.ours, ids),
       outdated_in(twin, twin.rival, ids),
     ]
