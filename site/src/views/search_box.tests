@@ -39,3 +39,17 @@ test "a search that finds nothing says so" {
   tab.type("Search the docs", "zebra")
   expect tab.is_visible("No page has those words.")
 }
+
+// "rm" is in "/terminal", so these words match all eight of the topic's commands.
+test "a page is found by its own title, even if others that are read more have those words" {
+  set_time_limit(120s)
+  tab = open_paused()
+  tab.type("Move a section", "cli")
+  tab.click("Move /cli to /terminal")
+  tab.type("Visit budget", "120")
+  for _ in 0..2 { tab.click("Skip a day") }
+  tab.type("Search the docs", "halyard tokens rm")
+  expect tab.texts(css(".result strong")).has("halyard tokens rm")
+  tab.press("enter")
+  expect text_of(tab, "#inspector h2") == "halyard tokens rm"
+}
