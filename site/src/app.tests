@@ -68,6 +68,14 @@ test "the shortcuts work, but not while typing or reading the guide" {
   expect tab.is_visible("Pause")
 }
 
+test "holding R publishes one release" {
+  tab = open_paused()
+  tab.key_down("r")
+  for _ in 0..5 { tab.key_repeat("r") }
+  tab.key_up("r")
+  expect text_of(tab, "#site").starts_with("Your manual (v4.3.0)")
+}
+
 test "the guide opens and closes by its buttons" {
   tab = open_paused()
   tab.click("How it works")
