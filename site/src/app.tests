@@ -76,6 +76,17 @@ test "holding R publishes one release" {
   expect text_of(tab, "#site").starts_with("Your manual (v4.3.0)")
 }
 
+test "a held key does no more than a tapped one, except that D goes on skipping days" {
+  command = commands.list[each(0..commands.list.size)]
+  (held, tapped) = (open_paused(), open_paused())
+  held.key_down(command.keys)
+  held.key_repeat(command.keys)
+  held.key_up(command.keys)
+  tapped.press(command.keys)
+  if command.id == :skip { tapped.press(command.keys) }
+  expect held.screen() == tapped.screen()
+}
+
 test "the guide opens and closes by its buttons" {
   tab = open_paused()
   tab.click("How it works")
