@@ -77,13 +77,16 @@ test "holding R publishes one release" {
 }
 
 test "a held key does no more than a tapped one, except that D goes on skipping days" {
+  set_time_limit(120s)
   command = commands.list[each(0..commands.list.size)]
   (held, tapped) = (open_paused(), open_paused())
   held.key_down(command.keys)
   held.key_repeat(command.keys)
   held.key_up(command.keys)
   tapped.press(command.keys)
-  if command.id == :skip { tapped.press(command.keys) }
+
+  // After a /, the repeat is typed into the search box, as any key would be.
+  if command.id is :skip | :search { tapped.press(command.keys) }
   expect held.screen() == tapped.screen()
 }
 

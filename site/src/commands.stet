@@ -19,6 +19,9 @@ pub fn show_guide(is_open: Bool) { @is_guide_open = is_open }
 
 pub fn press(key: KeyEvent) {
   chosen = @listener.press(key, list) else return
+
+  // Holding a key is a way to skip many days, but shouldn't publish many releases.
+  if key.repeat and chosen != :skip { return }
   match chosen {
     :play => simulation.toggle_running()
     :skip => simulation.skip_a_day()
