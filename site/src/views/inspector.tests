@@ -1,4 +1,4 @@
-import test_tabs { css }
+import test_tabs { css, wait }
 import ../helpers { open_paused, text_of, twin_after }
 import ../rules/treemap
 
@@ -104,4 +104,22 @@ test "a page that's left until the last day of its promise is fetched on that da
   }
 
   expect not text_of(tab, "#indexed .note").ends_with(" days ago")
+}
+
+test "the page whose turn is next is promised one visit" {
+  tab = open_paused()
+  tab.set_frame_rate(10)
+  tab.click("Play")
+  wait(100ms)
+  tab.click("Pause")
+  expect text_of(tab, "#clock") == "Day 1, 00:18"
+
+  var twin = twin_after(0)
+  twin.advance(18 * 6)
+  page = twin.ours.crawler.index.entries.keys()
+      .first_where(id => promise.for_page(twin, id)?.visits == 1)
+    else panic("a fair turn is next")
+  tab.type("Search the docs", twin.docs.pages[page].title)
+  tab.press("enter")
+  expect text_of(tab, "#promise").ends_with("within 1 visit: 1 day on this budget.")
 }
