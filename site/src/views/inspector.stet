@@ -96,6 +96,6 @@ view NextTurn(page: Size) {
   Promise { visits, days } = promise.for_page(simulation.world, page) else return
 
   <p class="note" id="promise">
-    "Even if it's never a priority, it has a turn within {visits.with_commas()} visits: {days.with_noun("day", "days")} on this budget."
+    "Even if it's never a priority, it has a turn within {visits.with_noun("visit", "visits")}: {days.with_noun("day", "days")} on this budget."
   </p>
 }

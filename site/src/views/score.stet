@@ -27,7 +27,8 @@ pub view Score() {
 
 fn verdict(spared: Int) -> Text {
   if spared == 0 { return "The two are level." }
-  "{spared.abs().with_commas()} {if spared > 0 { "fewer" } else { "more" }} bad results a day."
+  noun = if spared > 0 { "fewer bad result" } else { "more bad result" }
+  "{spared.abs().with_noun(noun)} a day."
 }
 
 expect [1, -1].map(verdict) == ["1 fewer bad result a day.", "1 more bad result a day."]
