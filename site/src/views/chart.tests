@@ -1,4 +1,4 @@
-import test_tabs { BrowserTab, css }
+import test_tabs { BrowserTab, css, wait }
 import ../helpers { open_paused, outdated_percent, text_of, twin_after }
 
 with test_tabs
@@ -52,4 +52,21 @@ test "a release is flagged, and its jump shows even while paused" {
   expect heights_at(tab, "ours", 50.0, 80.0) is [first, .., last]
     and first.is_near(before, 0.01)
     and last.is_near(outdated_percent(twin, twin.ours), 0.01)
+}
+
+test "the keys alone can read a past share, and a flag that has no room for a label" {
+  tab = open_paused()
+  tab.press("d")
+  tab.press("r")
+  tab.press("r")
+  expect text_of(tab, ".flag span") == "Takeover | v4.4.0"
+  tab.focus("How it works")
+  tab.press("tab")
+  expect tab.is_focused(css("#plot"))
+  tab.press("left")
+  expect tab.texts(css(".readout p"))[0] == "Day 1, 23:00"
+
+  for _ in 0..2 { tab.press("tab") }
+  wait(1s)
+  expect tab.is_visible("Published v4.3.0 · Day 2, 00:00")
 }
