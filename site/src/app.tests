@@ -90,6 +90,23 @@ test "a held key does no more than a tapped one, except that D goes on skipping 
   expect held.screen() == tapped.screen()
 }
 
+test "Tab reaches everything that has a tip" {
+  set_time_limit(120s)
+  tab = open_paused()
+  for label in ["Publish a patch release", "Move /guides to /learn", "Weigh by readers"] {
+    tab.click(label)
+  }
+
+  tab.focus("Play")
+  var reached = 0
+  while not tab.is_focused(role(:tab, "Sections")) {
+    tab.press("tab")
+    reached += tab.count(css("[data-tip]:focus"))
+  }
+
+  expect reached == tab.count(css("[data-tip]"))
+}
+
 test "the guide opens and closes by its buttons" {
   tab = open_paused()
   tab.click("How it works")

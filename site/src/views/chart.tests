@@ -70,3 +70,34 @@ test "the keys alone can read a past share, and a flag that has no room for a la
   wait(1s)
   expect tab.is_visible("Published v4.3.0 · Day 2, 00:00")
 }
+
+test "the arrow keys reach every reading that the pointer does, and stop at each end" {
+  set_time_limit(120s)
+  tab = open_paused()
+  tab.press("r")
+  tab.focus("How it works")
+  tab.press("tab")
+
+  // The chart begins 48 hours before the takeover.
+  var readings: List<Text> = [text_of(tab, ".readout p")]
+  for _ in 0..49 {
+    tab.press("left")
+    readings.push(text_of(tab, ".readout p"))
+  }
+
+  expect readings[49] == readings[48]
+  tab.press("right")
+  expect text_of(tab, ".readout p") == readings[47]
+  tab.press("tab")
+  expect tab.count(css(".readout")) == 0
+  tab.press("shift+tab")
+  tab.press("right")
+  expect text_of(tab, ".readout p") == readings[0]
+
+  // It spans eight days, so each hour is one part in 192 of its width.
+  width = tab.bounding_box(css("#plot")).width
+  for hours_ago in 0..48 {
+    tab.point_at(css("#plot"), width * F64(48 - hours_ago) / 192.0, 60.0)
+    expect text_of(tab, ".readout p") == readings[hours_ago] and not readings[hours_ago].is_empty()
+  }
+}
