@@ -9,6 +9,9 @@ pub view Chart() {
   // How far across the chart the pointer is, from 0 to 1.
   var pointer: F64? = none
 
+  // The time that the arrow keys have come to, while the chart has the focus.
+  var cursor: Int? = none
+
   // The lines run on from the last hourly sample to this moment.
   live latest = Sample {
     at: simulation.world.now,
@@ -19,11 +22,32 @@ pub view Chart() {
   live samples = simulation.world.history.samples + [@latest]
   live plot = Plot.fitting(@samples)
   live our_line = @plot.line(@samples, sample => sample.ours)
+  live read_at = if @pointer is some(part) { some(@plot.time_at(part)) } else { @cursor }
+  live reading = if @read_at is some(time) { history.nearest(@samples, time) } else { none }
+
+  fn step(is_back: Bool) {
+    from = @reading?.at else return
+    next = if is_back {
+      @samples.last_where(sample => sample.at < from)
+    } else {
+      @samples.first_where(sample => sample.at > from)
+    }
+
+    @cursor = next?.at else from
+    @pointer = none
+  }
 
   <div class="chart">
     <div
       class="plot"
       id="plot"
+      role="group"
+      aria-label="Chart, which the left and right arrow keys read"
+      tabindex="0"
+      on.focus={if @pointer is none { @cursor = @latest.at }}
+      on.focusout={@cursor = none}
+      on.keydown.left.prevent={step(true)}
+      on.keydown.right.prevent={step(false)}
       on.pointermove={@pointer = event.x / event.width}
       on.pointerleave={@pointer = none}
     >
@@ -40,9 +64,7 @@ pub view Chart() {
       </svg>
       <Flags plot={@plot}/>
       <Dots plot={@plot} sample={@latest}/>
-      if @pointer is some(part) and history.nearest(@samples, @plot.time_at(part)) is some(sample) {
-        <Readout plot={@plot} sample={sample}/>
-      }
+      if @reading is some(sample) { <Readout plot={@plot} sample={sample}/> }
     </div>
   </div>
 }
@@ -60,10 +82,14 @@ view Flags(plot: Plot) {
   live events = simulation.world.history.events
 
   for i, happening in @events key i {
+    tip = "{description(happening.deed)} · {clock.stamp(happening.at)}"
     <div
       class="flag"
+      role="img"
+      aria-label={tip}
+      tabindex="0"
       style.left="{plot.x(happening.at)}%"
-      data-tip="{description(happening.deed)} · {clock.stamp(happening.at)}"
+      data-tip={tip}
     >
       if plot.has_room_for_label(@events, i) { <span>{label(happening.deed)}</span> }
     </div>

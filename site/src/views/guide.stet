@@ -42,5 +42,6 @@ pub view Guide() {
     </ul>
     <h3>"Keys"</h3>
     <shortcuts.Sheet commands={commands.list}/>
+    <p>"On the chart, ← and → read each hour, and Tab goes from flag to flag."</p>
   </Dialog>
 }
