@@ -1,5 +1,6 @@
 // The made-up pages of the manual for Halyard, a made-up hosting service.
 import random { Rng }
+import ./web { Revision }
 
 // `appeal` scales how often a section's pages are searched for, and `quiet_days` is how long a
 // typical one goes unchanged. `folders` has the three places that the section can be moved among.
@@ -87,7 +88,7 @@ table Fact  | before: Str                    | after: Str       | step: Int {
 }
 
 // What a page tells its readers. No two revisions of a page say the same.
-pub fn answer(page: Int, revision: Int) -> Text {
+pub fn answer(page: Int, revision: Revision) -> Text {
   fact = Fact.all[page % Fact.all.size]
-  "{fact.before} {((2 + page % 5 + revision) * fact.step).with_commas()} {fact.after}."
+  "{fact.before} {((2 + page % 5 + revision.edit_count()) * fact.step).with_commas()} {fact.after}."
 }

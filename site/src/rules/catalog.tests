@@ -21,5 +21,5 @@ test "no two sections share a folder" {
 
 expect slug_of("Quickstart: webhooks") == "quickstart-webhooks"
 expect slug_of("What are jobs?") == "what-are-jobs"
-expect answer(0, 0) == "Requests time out after 10 seconds."
-expect answer(0, 1) == "Requests time out after 15 seconds."
+expect answer(0, Revision(0)) == "Requests time out after 10 seconds."
+expect answer(0, Revision(1)) == "Requests time out after 15 seconds."

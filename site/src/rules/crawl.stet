@@ -4,6 +4,7 @@ import ./crawler { Choice, Crawler, Finding, Habits, Reason }
 import ./docs { Docs }
 import ./pacer { Budget, Pacer, spendable, visit_cost }
 import ./routes { Routes }
+import ./web { Revision }
 
 // `id` is the address's, and `page` is the page that came back, if one did.
 pub data Visit { key at: Int, id: Int, page: Size?, reason: Reason, finding: Finding }
@@ -104,6 +105,10 @@ pub fn Crawl.advance(edit self, docs: Docs, now: Int, budget: Budget, habits: Ha
   // The site is asked for one address at most, and only with the pacer's leave.
   claim Docs.fetch.calls.size <= 1
   claim before Docs.fetch(_, _) { Pacer.admit(now: now) returned true }
+
+  // A visit shows only whether a page has changed. No part of the crawler can count the changes.
+  claim never uses Revision.edit_count
+  claim never uses Revision.new except [Docs.fetch]
 
   // Every fetch is on the pacer's record, which is the one that's proved to keep to the site's
   // rate.

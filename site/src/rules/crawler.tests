@@ -1,7 +1,8 @@
 import ./clock { day, hour }
+import ./web { Revision }
 
-fn page(id: Size, home: Str, revision: Int = 0) -> Reply {
-  :found(Fetched { page: id, home, revision })
+fn page(id: Size, home: Str, edits: Int = 0) -> Reply {
+  :found(Fetched { page: id, home, revision: Revision(edits) })
 }
 
 // Two pages, both fetched daily for ten days. The first changed each time, and the second never.
@@ -41,7 +42,7 @@ test "a redirect is followed next, and moves the entry only once its target is f
 
 test "a page that's reached by another address is a duplicate, and adds no entry" {
   var crawler = Crawler(["/news"], [1.0])
-  front = Fetched { page: 0, home: "/news", revision: 0, links: ["/news?month=1"] }
+  front = Fetched { page: 0, home: "/news", revision: Revision(0), links: ["/news?month=1"] }
   expect crawler.record(0, :found(front), 0) == :added
   expect crawler.record(1, :found(front), 30) == :duplicate
   expect crawler.index.entries.size == 1 and crawler.frontier.families[0].duplicates == 1

@@ -3,7 +3,7 @@ import random { Rng }
 import ./catalog { Page, Section }
 import ./clock { day }
 import ./routes { Routes, Spelling }
-import ./web { Fetched, Reply }
+import ./web { Fetched, Reply, Revision }
 
 // A widget on a section's front page links to that same page under ever more addresses.
 pub table Widget | label: Str         | section: Section | parameter: Str {
@@ -84,6 +84,8 @@ pub fn Docs.home(self, page: Size) -> Str {
   @routes.address(page, @folders[Int(@pages[page].section)])
 }
 
+pub fn Docs.revision(self, page: Size) -> Revision { Revision(@revisions[page]) }
+
 // Nobody has tidied the sitemap, so it still lists the ancient address of one page in twenty.
 pub fn Docs.sitemap(self) -> List<Text> {
   var addresses = List<Text>()
@@ -101,13 +103,13 @@ pub fn Docs.fetch(self, address: Str) -> Reply {
   claim if result is :found(fetched) {
     @routes.page_at(address) == fetched.page
       and @routes.page_at(fetched.home) == fetched.page
-      and fetched.revision == @revisions[fetched.page]
+      and fetched.revision == Revision(@revisions[fetched.page])
   }
 
   page = Size(@routes.page_at(address) else return :missing)
   home = @home(page)
   if web.without_query(address) != web.without_query(home) { return :redirect(home) }
-  :found(Fetched { page, home, revision: @revisions[page], links: @widget_links(page, address) })
+  :found(Fetched { page, home, revision: @revision(page), links: @widget_links(page, address) })
 }
 
 // A redirect leads straight to the page, so a crawler can't be sent round in circles.

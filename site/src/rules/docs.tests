@@ -9,7 +9,7 @@ test "a page is served at its home, and an unknown address is missing" {
   var docs = small_docs()
   docs.rewrite(1)
   home = "/start/quickstart-webhooks"
-  expect docs.fetch(home) == :found(Fetched { page: 1, home, revision: 1 })
+  expect docs.fetch(home) == :found(Fetched { page: 1, home, revision: Revision(1) })
   expect docs.fetch("/start/nothing") == :missing
 }
 

@@ -13,7 +13,7 @@ pub table Standing | label: Str {
 
 pub fn standing(docs: Docs, index: Index, page: Size) -> Standing {
   entry = index.entries.get(page) else return :unlisted
-  if entry.revision != docs.revisions[page] { return :old_answer }
+  if entry.revision != docs.revision(page) { return :old_answer }
   if entry.address != docs.home(page) { :old_link } else { :fresh }
 }
 

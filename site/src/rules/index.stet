@@ -1,11 +1,11 @@
 // The search index, and what the crawler has learned about each page in it.
 import ./belief { Belief }
 import ./clock
-import ./web { Fetched, Reply }
+import ./web { Fetched, Reply, Revision }
 
 pub data Entry {
   address: Text,
-  revision: Int,
+  revision: Revision,
   fetched_at: Int,
   belief: Belief = Belief(),
   revisits: Int = 0,
@@ -60,7 +60,7 @@ fn Entry.refresh(edit self, fetched: Fetched, now: Int) -> Update {
 pub fn learns_only_whether(
   index: Index,
   fetched: Fetched,
-  revision: Int,
+  revision: Revision,
   now: Int,
 ) -> ProofOnly<Bool> {
   claim result

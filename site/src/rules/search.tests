@@ -1,6 +1,6 @@
 import ./catalog { Section }
 import ./docs { Docs }
-import ./web { Fetched }
+import ./web { Fetched, Revision }
 
 fn page(title: Str, searches: Int) -> Page {
   Page { title, slug: "", section: :api, searches, changes_per_day: 1.0 }
@@ -14,7 +14,7 @@ const pages = [
 fn search(query: Str) -> List<Size> {
   var index = Index()
   for id in 0..3 {
-    _ = index.store(Fetched { page: id, home: "/api/{id}", revision: 0 }, 0)
+    _ = index.store(Fetched { page: id, home: "/api/{id}", revision: Revision(0) }, 0)
   }
 
   results(pages, index, query)
@@ -34,7 +34,7 @@ test "every page comes first in a search for its title, whichever folder it's in
   }
 
   for id in 0..docs.pages.size {
-    _ = index.store(Fetched { page: id, home: docs.home(id), revision: 0 }, 0)
+    _ = index.store(Fetched { page: id, home: docs.home(id), revision: Revision(0) }, 0)
   }
 
   for id, facts in docs.pages {

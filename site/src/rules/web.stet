@@ -1,9 +1,16 @@
 // All that passes between the site and a crawler.
 
+// Stands for a page's text. A crawler can only compare two, since the claims of Crawl.advance
+// keep it from making one or counting its edits.
+pub type Revision { edits: Int }
+
+pub fn Revision.new(edits: Int) -> Revision { Revision { edits } }
+
+pub fn Revision.edit_count(self) -> Int { @edits }
+
 // A page as it was when it was fetched. `page` is the id that it keeps wherever it moves, and
-// `home` is its canonical address. A crawler can only compare `revision` with the one that it saw
-// before.
-pub data Fetched { page: Size, home: Text, revision: Int, links: List<Text> = [] }
+// `home` is its canonical address.
+pub data Fetched { page: Size, home: Text, revision: Revision, links: List<Text> = [] }
 
 pub type Reply = found(Fetched) | redirect(Text) | missing
 

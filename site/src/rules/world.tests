@@ -95,7 +95,9 @@ test "whatever the maintainer does, the rules hold and the index catches up" (st
   world.set_budget(120)
   run(edit world, day)
   expect freshness.tally(world.docs, world.ours.crawler.index).old_links == 0
-  for page, entry in world.ours.crawler.index.entries { expect entry.revision >= revisions[page] }
+  for page, entry in world.ours.crawler.index.entries {
+    expect entry.revision.edit_count() >= revisions[page]
+  }
 }
 
 test "the old crawler always has the same budget as ours" {

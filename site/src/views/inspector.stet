@@ -32,7 +32,7 @@ pub view Badge(standing: Standing) {
 }
 
 view Answers(page: Size, entry: Entry) {
-  live revision = simulation.world.docs.revisions[page]
+  live revision = simulation.world.docs.revision(page)
   live home = Text(simulation.world.docs.home(page))
 
   <div class="part">

@@ -49,7 +49,7 @@ test "a click on a tile shows all that's known of its page" {
   expect text_of(tab, "#inspector header p")
     == "Get started · {page.searches.with_commas()} searches a day"
   expect tab.texts(css("#indexed p")) == [
-    "Requests time out after {10 + 5 * entry.revision} seconds.",
+    "Requests time out after {10 + 5 * entry.revision.edit_count()} seconds.",
     "/start/index",
     "Fetched {clock.span(86400 - entry.fetched_at)} ago",
   ]

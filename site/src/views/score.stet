@@ -32,5 +32,6 @@ fn verdict(spared: Int) -> Text {
 }
 
 expect [1, -1].map(verdict) == ["1 fewer bad result a day.", "1 more bad result a day."]
+
 expect [1200, 0, -3].map(verdict)
   == ["1,200 fewer bad results a day.", "The two are level.", "3 more bad results a day."]
