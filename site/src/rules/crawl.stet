@@ -30,6 +30,16 @@ pub fn Crawl.new(docs: Docs, now: Int) -> Crawl {
   Crawl { crawler, log: Deque(), pacer: Pacer(now) }
 }
 
+// A new crawler knows the sitemap and each page's readers, and nothing else about the site.
+pub fn starts_in_the_dark(here: Docs, there: Docs, now: Int) -> ProofOnly<Bool> {
+  claim result
+
+  is_alike = here.sitemap() == there.sitemap()
+    and here.pages.map(page => page.searches) == there.pages.map(page => page.searches)
+  (one, other) = (Crawl(here, now), Crawl(there, now))
+  proof_only(if is_alike { identical(one, other) })
+}
+
 // Each search entry's address leads to the page that the entry is for.
 pub spec fn Crawl.agrees_with(self, routes: Routes) -> Bool {
   every page, entry in @crawler.index.entries { routes.page_at(entry.address) == page }

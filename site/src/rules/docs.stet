@@ -112,6 +112,15 @@ pub fn Docs.fetch(self, address: Str) -> Reply {
   :found(Fetched { page, home, revision: @revision(page), links: @widget_links(page, address) })
 }
 
+// Where a reader's browser ends up from this address.
+pub fn Docs.landing(self, address: Str) -> Text? {
+  match @fetch(address) {
+    :found(fetched) => fetched.home
+    :redirect(target) => target
+    :missing => none
+  }
+}
+
 // A redirect leads straight to the page, so a crawler can't be sent round in circles.
 pub fn redirects_once(docs: Docs, address: Str) -> Bool {
   claim result

@@ -49,6 +49,9 @@ pub fn Pacer.admit(edit self, now: Int, budget: Budget) -> Bool {
   claim @shortfall(now + tick)
     <= old @shortfall(now) - spendable(budget) + (if result { visit_cost } else { 0 })
 
+  // Each visit is paid for, so the budget is never overspent by more than the one that's saved up.
+  claim @credit + (if result { visit_cost } else { 0 }) <= old @credit + budget
+
   earned = @credit + budget
   if earned < visit_cost or now < @next_allowed {
     // Credit stops at the cost of one visit, so none is saved up for a burst.

@@ -78,6 +78,18 @@ spec fn lists_each_page_once(index: Index, routes: Routes) -> Bool {
   }
 }
 
+// The same in a reader's terms, which takes nothing about the routes on trust: each result leads
+// somewhere, and no two lead to the same place.
+pub fn results_lead_apart(world: World, first: Size, second: Size) -> Bool {
+  claim result
+
+  entries = world.ours.crawler.index.entries
+  if first == second or not entries.has(first) or not entries.has(second) { return true }
+  one = world.docs.landing(entries[first].address) else return false
+  other = world.docs.landing(entries[second].address) else return false
+  one != other
+}
+
 // Ours inherits the old crawler's index, and all that its visits showed.
 pub fn World.new(seed: Int, topic_count: Size = catalog.topics.size) -> World {
   var docs = Docs(seed, topic_count, -past), history = History()
