@@ -1,3 +1,4 @@
+import ./docs { Widget }
 import ./freshness
 import ./helpers { Step, run, take_step }
 
@@ -57,6 +58,15 @@ test "it excludes each widget's family, and keeps the error pages even when they
   run(edit world, 6 * day)
   expect visits_duplicates_after(world.rival, 3 * day)
   expect not visits_duplicates_after(world.ours, 3 * day)
+}
+
+test "with every widget live, each one's family is excluded within ten days, and no other is" {
+  var world = World(1)
+  for _ in Widget.all { world.add_widget() }
+  run(edit world, 10 * day)
+  excluded = world.ours.crawler.frontier.families.filter(family => family.is_endless())
+  expect excluded.map(family => family.name).sorted()
+    == Widget.all.map(widget => "{widget.section.folders[0]}/index?{widget.parameter}=*").sorted()
 }
 
 test "on the smallest budget, even the least-read page gets its turn" {
