@@ -7,6 +7,15 @@ A console over a simulated documentation crawler. You maintain a made-up manual 
 
 It's one page with no server, written in Stet, whose pages are experimental. It has been tried only in Chromium.
 
+## Questions for the owner
+
+The spec settles none of these, so each is as it was built.
+
+1. **Should a redirect count against a family?** Only a duplicate does. If a section moves while its widget's family is under watch, that family's old addresses (up to 60, while exclusion is on) stay "Under watch" and keep getting turns. Counting redirects would exclude the larger of those.
+2. **Should the inspector's promise assume that exclusion stays on?** It allows for turning that off, so it counts the excluded addresses as ahead in line. By day 11, no page is promised less than 4,330 visits, or 7 days on the first budget, even if its turn is next. The alternative is a shorter promise that's void once that switch is turned off.
+3. **Should the chart keep every change of a setting?** One that's made within six simulated hours of the last replaces its flag, so that a drag leaves only one. On Slow that's 36 seconds, so a budget that was tried on purpose can lose its flag.
+4. **Should the keys move from tile to tile on the map?** They pick a page by the search box or the table. Only the pointer can ask which page a given tile is.
+
 ## Using it
 
 - **Watch** the share of searches that return something outdated. On the map, each page's area is its share of searches, so the part that's coral or amber is that figure. The other tabs show the old crawler's index, and what yours believes.
@@ -14,7 +23,7 @@ It's one page with no server, written in Stet, whose pages are experimental. It 
 - **Tune the crawler:** set its budget, or turn off its habits to see what each is worth.
 - **Look closer:** search, or click a tile, to compare the search's answer with the page's. You can edit that page, and wait for the crawler to find out.
 
-Press `?` for a guide and the keys. Nothing is saved, and every run starts from the same site.
+Press `?` for a guide and the keys. On the chart, the arrow keys read each hour, and Tab goes from flag to flag. Nothing is saved, and every run starts from the same site.
 
 ## The rules, and what's proved
 
@@ -22,28 +31,28 @@ The proofs are about the files in site/src/rules. What they say of the world is 
 
 | Rule | What's proved | Where |
 |-|-|-|
-| Visits never exceed the site's allowed rate. | Any two of a crawler's fetches are at least 30 simulated seconds apart, whatever is done to the budget or the habits. Each goes on the crawler's record, at the world's own time, and no method of the world can wipe that record or swap the crawler. A redirect's target costs a visit of its own. | pacer, crawl, world |
-| The crawler knows about a change only after fetching it. | Put your crawler in any two worlds with the same time and settings. At the next tick it asks both for the same address, and unless the replies differ it comes out the same in every part, its guesses included. A reply depends only on its own page and the widgets, and the rate that's learned for a page depends only on whether it had changed, not how often. A search entry changes only when its page is fetched, and then to what was fetched. Nothing but the passing of time has any effect on either crawler. | index, docs, crawl, world |
+| Visits never exceed the site's allowed rate. | Any two of a crawler's fetches are at least 30 simulated seconds apart, whatever is done to the budget or the habits. Each goes on the crawler's record, at the world's own time, and no method of the world can wipe that record or swap the crawler. A redirect's target costs a visit of its own. The pacer pays for each visit from the budget that it's given, and saves up one at most. | pacer, crawl, world |
+| The crawler knows about a change only after fetching it. | Put your crawler in any two worlds with the same time and settings. At the next tick it asks both for the same address, and unless the replies differ it comes out the same in every part, its guesses included. A reply depends only on its own page and the widgets, and the rate that's learned for a page depends only on whether it had changed, not how often. No part of a crawler's tick can count a page's edits. A new crawler knows only the sitemap and each page's readers. A search entry changes only when its page is fetched, and then to what was fetched. Nothing but the passing of time has any effect on either crawler. | web, index, docs, crawl, world |
 | Every known page outside an excluded family eventually gets another turn. | At each tick of the world, every address that your crawler hasn't excluded is either fetched or comes nearer to it, at the budget's pace, by a measure that can't reach zero. That holds however many addresses are discovered. A search entry's own address is never excluded, and nor is a redirect's target, which is the page itself. The old crawler keeps to the same pace for those. | rota, frontier, crawler, crawl, world |
 | The inspector's promise is kept. | Every listed page has a promise. The address that the search has for it is fetched within the promised visits, whatever is done meanwhile, and within the promised days unless the budget is lowered. | promise |
-| Addresses that redirect to one page make one search entry. | In either index, no two entries have addresses that lead to the same page, even partway through a move, or after a move back. No entry is ever dropped, and no search lists a page twice. | docs, world, search |
+| Addresses that redirect to one page make one search entry. | In either index, no two entries have addresses that lead to the same page, even partway through a move, or after a move back. In yours, that's also proved from the site's replies alone, and no entry leads to a missing page. No entry is ever dropped, and no search lists a page twice. | docs, world, search |
 
-The claims in app.stet cover every handler on the page. None can fetch from the site or run a crawler except through the world, and the page starts over only once the maintainer has agreed.
+The claims in app.stet cover every handler on the page. None can fetch from the site or run a crawler except through the world, and Start over acts only once the maintainer has agreed.
 
 The proofs stop here:
 
 - They say nothing of a call that panics or never ends. Giving out a turn is proved not to panic, but the rest of a tick is only tested, for up to a simulated year. Indexes and sums that aren't proved safe are checked at run time.
-- The page could still replace its whole world, with an earlier copy or by calling `opening_world` again, and so could a function in world.stet that isn't a method. Tests check that changing a setting doesn't.
-- What the crawlers know at the start, which is the sitemap, the readership and 15 days of visits, isn't covered by the proof about two worlds.
-- They take `Routes.page_at` as the truth about where an address leads.
+- The page could still replace its whole world, with an earlier copy or by calling `opening_world` again, and so could a function in world.stet that isn't a method. Tests check that the controls for the site and the crawler don't.
+- Each tick of the 15 days before the page opens learns only by fetching, but nothing is claimed of the code that strings them together, `World.new`.
 
 These are only tested:
 
 - That the page moves the world on at the chosen speed, and passes on what the maintainer does.
-- That the budget isn't overspent, that every page gets an entry, and that it's the address that has waited longest that gets the fair turn.
-- That some page needs every visit that it was promised, and that a page that has moved is fetched at its new address within a few visits of its old address's turn.
-- That the learned rates come near the true ones, that each habit helps, and that the new crawler at least halves the old one's outdated share on this site.
+- That the pacer is given no more than the chosen budget, that every page gets an entry, and that it's the address that has waited longest that gets the fair turn.
+- That on day 2 some page needs every visit that it was promised, and that a page that has moved is fetched at its new address within a few visits of its old address's turn.
+- That the learned rates come near the true ones, that each habit helps, and that the new crawler at least halves the old one's outdated share on this site, on the first budget of 30. On a budget of 5 or 10 it doesn't quite.
 - That each widget's family is noticed, and that the error pages, which look like one, are kept.
+- That a search finds the right pages, and that a page comes first in a search for its own title.
 - All that the page shows: the outdated share, the map, the chart, the tables and the promise's words. Page tests compare them with a twin of the simulation.
 
 To check it all, run `stet prove --thorough` and `stet test --thorough --scripts`.
@@ -56,6 +65,7 @@ To check it all, run `stet prove --thorough` and `stet test --thorough --scripts
 - At least one visit in five goes to the address that has waited longest. A page that few read can still wait for weeks.
 - A page's turn is a visit to the address that the search has for it. If the page has moved, that finds a redirect, and a later visit fetches it.
 - Addresses that differ only in a query's value are a family. One is excluded once 12 of them have shown a page that lives elsewhere, and none has been a page's own. Neither crawler follows links to more than 400 in a family, which keeps memory bounded.
+- A visit counts toward the section that its address leads to, even if it only finds a redirect.
 - Once one page has moved, your crawler suspects the rest of its folder, but changes no entry until it has fetched that page.
 - The old crawler has run for 15 days when the page opens, and yours inherits what it saw.
 
