@@ -84,10 +84,10 @@ pub fn results_lead_apart(world: World, first: Size, second: Size) -> Bool {
   claim result
 
   entries = world.ours.crawler.index.entries
-  if first == second or not entries.has(first) or not entries.has(second) { return true }
+  if not entries.has(first) or not entries.has(second) { return true }
   one = world.docs.landing(entries[first].address) else return false
   other = world.docs.landing(entries[second].address) else return false
-  one != other
+  first == second or one != other
 }
 
 // Ours inherits the old crawler's index, and all that its visits showed.
