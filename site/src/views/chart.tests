@@ -1,4 +1,4 @@
-import test_tabs { BrowserTab, css, wait }
+import test_tabs { BrowserTab, becomes_true, css, wait }
 import ../helpers { open_paused, outdated_percent, text_of, twin_after }
 
 with test_tabs
@@ -100,4 +100,67 @@ test "the arrow keys reach every reading that the pointer does, and stop at each
     tab.point_at(css("#plot"), width * F64(48 - hours_ago) / 192.0, 60.0)
     expect text_of(tab, ".readout p") == readings[hours_ago] and not readings[hours_ago].is_empty()
   }
+}
+
+// What each flag says, from left to right.
+fn flag_words(tab: BrowserTab) -> List<Text> {
+  List.filled_by(tab.count(css(".flag")), i => tab.name_of(css(":nth-child({i + 1} of .flag)")))
+}
+
+fn budget_words(tab: BrowserTab) -> List<Text> {
+  flag_words(tab).filter(words => words.starts_with("Set the budget"))
+}
+
+fn skip_days(tab: BrowserTab, count: Int) {
+  for _ in 0..count { tab.click("Skip a day") }
+}
+
+// The thumb is 16 pixels wide, and its middle runs from 5 to 150.
+fn point_at_budget(tab: BrowserTab, budget: Int) {
+  track = tab.bounding_box("Visit budget")
+  x = 8.0 + (track.width - 16.0) * F64(budget - 5) / 145.0
+  tab.point_at("Visit budget", x, track.height / 2.0)
+}
+
+test "a budget that was tried for five hours keeps its flag" {
+  tab = open_paused()
+  tab.set_frame_rate(10)
+  skip_days(tab, 1)
+  tab.type("Visit budget", "120")
+  tab.click("Play")
+  wait(1600ms)
+  tab.click("Slow")
+  expect becomes_true(10s, () => text_of(tab, "#clock") == "Day 2, 05:00")
+  tab.click("Pause")
+  tab.type("Visit budget", "30")
+  expect budget_words(tab) == [
+    "Set the budget to 120 an hour · Day 2, 00:00",
+    "Set the budget to 30 an hour · Day 2, 05:00",
+  ]
+}
+
+test "one drag leaves one flag, even if a day passes during it" {
+  tab = open_paused()
+  tab.set_frame_rate(10)
+  tab.click("Fast")
+  tab.click("Play")
+  point_at_budget(tab, 30)
+  tab.pointer_down()
+  point_at_budget(tab, 60)
+  wait(1s)
+  point_at_budget(tab, 90)
+  tab.pointer_up()
+  expect text_of(tab, "#clock") > "Day 1, 12:00"
+  expect budget_words(tab) == ["Set the budget to 90 an hour · {text_of(tab, "#clock")}"]
+}
+
+test "each flip of a habit has its own flag, which says what it did" {
+  tab = open_paused()
+  skip_days(tab, 4)
+  for label in ["Learn change rates", "Weigh by readers", "Weigh by readers"] { tab.click(label) }
+  expect flag_words(tab)[1..] == [
+    "Turned off Learn change rates · Day 5, 00:00",
+    "Turned off Weigh by readers · Day 5, 00:00",
+    "Turned on Weigh by readers · Day 5, 00:00",
+  ]
 }
