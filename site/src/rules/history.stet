@@ -24,6 +24,11 @@ pub fn History.add_sample(edit self, sample: Sample) {
 
 // Dragging a slider sets many budgets in a row, so a setting replaces one that was just made.
 pub fn History.add_event(edit self, at: Int, take deed: Deed) {
+  // Only a budget can lose its flag, and only to another that's set at the same moment.
+  claim every event in old @events {
+    @events.has(event) or (event.at == at and (event.deed, deed) is (:budget(_), :budget(_)))
+  }
+
   if @events.last() is some(last)
       and at - last.at < 6 * hour
       and (last.deed, deed) is (:budget(_), :budget(_)) | (:habits, :habits) {

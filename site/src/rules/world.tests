@@ -147,3 +147,37 @@ test "advancing by several ticks is just that many steps" {
   expect world.now == max(ticks, 0) * 10 and twin.now == world.now
   expect twin.ours.crawler == world.ours.crawler and twin.rival.crawler == world.rival.crawler
 }
+
+// The flags that the settings should leave: a budget, or none for a flip of a habit.
+type Setting { at: Int, budget: Int? }
+
+fn switches(habits: Habits) -> List<Bool> {
+  [habits.learns_rates, habits.weighs_readers, habits.excludes_families]
+}
+
+test "each flip keeps its flag, and so does each budget that any time was spent on" (
+  steps: List<Step>,
+) {
+  set_time_limit(120s)
+  var world = World(1, topic_count: 1), expected = List<Setting>()
+  for step in steps {
+    at = world.now
+    if step is :budget(budget) {
+      expected.retain(setting => setting.budget is none or setting.at < at)
+      expected.push(Setting { at, budget })
+    }
+
+    if step is :habits(habits) {
+      for i, is_on in switches(habits) {
+        if is_on != switches(world.habits)[i] { expected.push(Setting { at, budget: none }) }
+      }
+    }
+
+    take_step(edit world, step)
+    expect expected == world.history.events.filter_map(event => match event.deed {
+      :takeover | :release(_) | :move(_) | :widget(_) => none
+      :budget(budget) => Setting { at: event.at, budget }
+      else => Setting { at: event.at, budget: none }
+    })
+  }
+}
