@@ -13,8 +13,7 @@ The spec settles none of these, so each is as it was built.
 
 1. **Should a redirect count against a family?** Only a duplicate does. If a section moves while its widget's family is under watch, that family's old addresses (up to 60, while exclusion is on) stay "Under watch" and keep getting turns. Counting redirects would exclude the larger of those.
 2. **Should the inspector's promise assume that exclusion stays on?** It allows for turning that off, so it counts the excluded addresses as ahead in line. By day 11, no page is promised less than 4,330 visits, or 7 days on the first budget, even if its turn is next. The alternative is a shorter promise that's void once that switch is turned off.
-3. **Should the chart keep every change of a setting?** One that's made within six simulated hours of the last replaces its flag, so that a drag leaves only one. On Slow that's 36 seconds, so a budget that was tried on purpose can lose its flag.
-4. **Should the keys move from tile to tile on the map?** They pick a page by the search box or the table. Only the pointer can ask which page a given tile is.
+3. **Should the keys move from tile to tile on the map?** They pick a page by the search box or the table. Only the pointer can ask which page a given tile is.
 
 ## Using it
 
@@ -24,6 +23,11 @@ The spec settles none of these, so each is as it was built.
 - **Look closer:** search, or click a tile, to compare the search's answer with the page's. You can edit that page, and wait for the crawler to find out.
 
 Press `?` for a guide and the keys. On the chart, the arrow keys read each hour, and Tab goes from flag to flag. Nothing is saved, and every run starts from the same site.
+
+### The chart's flags
+
+- Each release, move and widget has a flag, and so has each flip of a habit's switch, whose words say which habit and which way.
+- Each change of the budget keeps its flag, with two exceptions. One drag of the slider leaves one flag, with the budget that it ended on and the time that it was let go. And a change replaces the last budget flag if no simulated time has passed since that one. A step by the arrow keys is a change of its own.
 
 ## The rules, and what's proved
 

@@ -99,7 +99,9 @@ pub fn add_widget() {
   toasts.show("The {widget.label} is live, and each of its links leads to five more.")
 }
 
-pub fn set_budget(budget: Budget) { @world.set_budget(budget) }
+pub fn set_budget(budget: Budget, continues_drag: Bool) {
+  @world.set_budget(budget, continues_drag: continues_drag)
+}
 
 pub fn set_habits(habits: Habits) { @world.set_habits(habits) }
 

@@ -12,6 +12,20 @@ pub data Habits {
   excludes_families: Bool = true,
 }
 
+pub table Habit     | label: Str {
+  learns_rates      | "Learn change rates"
+  weighs_readers    | "Weigh by readers"
+  excludes_families | "Exclude endless families"
+}
+
+pub fn Habits.has(self, habit: Habit) -> Bool {
+  match habit {
+    :learns_rates => @learns_rates
+    :weighs_readers => @weighs_readers
+    :excludes_families => @excludes_families
+  }
+}
+
 pub const no_habits = Habits {
   learns_rates: false,
   weighs_readers: false,

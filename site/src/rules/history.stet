@@ -1,6 +1,7 @@
 // What the chart remembers: the outdated shares of the last two weeks, and what was done in them.
 import ./catalog { Section }
 import ./clock { day, hour }
+import ./crawler { Habit }
 import ./docs { Widget }
 
 pub const length = 14 * day
@@ -8,7 +9,13 @@ pub const length = 14 * day
 // The share of searches that were outdated, with the new crawler and with the old.
 pub data Sample { at: Int, ours: F64, rival: F64 }
 
-pub type Deed = takeover | release(Text) | move(Section) | widget(Widget) | budget(Int) | habits
+pub type Deed =
+  | takeover
+  | release(Text)
+  | move(Section)
+  | widget(Widget)
+  | budget(Int)
+  | habit(Habit, is_on: Bool)
 
 pub data Event { at: Int, deed: Deed }
 
@@ -22,20 +29,28 @@ pub fn History.add_sample(edit self, sample: Sample) {
   @events.retain(event => event.at >= sample.at - length)
 }
 
-// Dragging a slider sets many budgets in a row, so a setting replaces one that was just made.
 pub fn History.add_event(edit self, at: Int, take deed: Deed) {
-  // Only a budget can lose its flag, and only to another that's set at the same moment.
-  claim every event in old @events {
-    @events.has(event) or (event.at == at and (event.deed, deed) is (:budget(_), :budget(_)))
-  }
-
-  if @events.last() is some(last)
-      and at - last.at < 6 * hour
-      and (last.deed, deed) is (:budget(_), :budget(_)) | (:habits, :habits) {
-    @events.pop()
-  }
+  claim @events == old @events + [Event { at, deed }]
 
   @events.push(Event { at, deed })
+}
+
+// A drag of the slider sets many budgets, and each after the first has `continues_drag`.
+pub fn History.add_budget(edit self, at: Int, budget: Int, continues_drag: Bool) {
+  claim @events.last() == Event { at, deed: :budget(budget) }
+
+  // One flag at most is lost. It's a budget's, from the same moment or the same drag.
+  claim @events.size >= old @events.size
+  claim every event in old @events {
+    @events.has(event) or (event.deed is :budget(_) and (event.at == at or continues_drag))
+  }
+
+  if @events.find_last_where(event => event.deed is :budget(_)) is some(last)
+      and (continues_drag or @events[last].at == at) {
+    @events.remove(last)
+  }
+
+  @add_event(at, :budget(budget))
 }
 
 pub fn nearest(samples: [Sample], time: Int) -> Sample? {

@@ -12,12 +12,25 @@ test "samples and events are dropped after two weeks" {
 
 test "a drag of the budget is one event, but two releases are two" {
   var history = History()
-  for budget in 30..=50 { history.add_event(budget, :budget(budget)) }
-  history.add_event(day, :budget(10))
+  for budget in 30..=50 {
+    history.add_budget(budget, budget, continues_drag: budget > 30)
+  }
+
+  history.add_budget(day, 10, continues_drag: false)
   history.add_event(day, :release("4.1.0"))
   history.add_event(day, :release("4.2.0"))
   expect history.events.map(event => event.deed)
     == [:budget(50), :budget(10), :release("4.1.0"), :release("4.2.0")]
+}
+
+test "a drag's flag passes what's done during it, and leaves the budget before it alone" {
+  var history = History()
+  history.add_budget(0, 120, continues_drag: false)
+  history.add_budget(10, 60, continues_drag: false)
+  history.add_event(hour, :release("4.1.0"))
+  history.add_budget(day, 90, continues_drag: true)
+  expect history.events.map(event => (event.at, event.deed))
+    == [(0, :budget(120)), (hour, :release("4.1.0")), (day, :budget(90))]
 }
 
 test "the nearest sample is the later of two that are as near" {

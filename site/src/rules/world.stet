@@ -3,7 +3,7 @@
 import ./catalog { Section }
 import ./clock { day, hour, tick }
 import ./crawl { Crawl }
-import ./crawler { Habits, no_habits }
+import ./crawler { Habit, Habits, no_habits }
 import ./docs { Docs, Release }
 import ./freshness
 import ./history { Deed, History, Sample }
@@ -207,18 +207,22 @@ pub fn World.add_widget(edit self) {
   @note(:widget(widget))
 }
 
-pub fn World.set_budget(edit self, budget: Budget) {
+pub fn World.set_budget(edit self, budget: Budget, continues_drag: Bool = false) {
   claim @budget == budget
 
   @budget = budget
-  @history.add_event(@now, :budget(budget))
+  @history.add_budget(@now, budget, continues_drag)
 }
 
 pub fn World.set_habits(edit self, habits: Habits) {
   claim @habits == habits
 
+  for habit in Habit.all {
+    is_on = habits.has(habit)
+    if is_on != @habits.has(habit) { @history.add_event(@now, :habit(habit, is_on)) }
+  }
+
   @habits = habits
-  @history.add_event(@now, :habits)
 }
 
 // The sample puts a sudden jump on the chart at the moment that it happened.

@@ -148,9 +148,6 @@ test "advancing by several ticks is just that many steps" {
   expect twin.ours.crawler == world.ours.crawler and twin.rival.crawler == world.rival.crawler
 }
 
-// The flags that the settings should leave: a budget, or none for a flip of a habit.
-type Setting { at: Int, budget: Int? }
-
 fn switches(habits: Habits) -> List<Bool> {
   [habits.learns_rates, habits.weighs_readers, habits.excludes_families]
 }
@@ -159,25 +156,22 @@ test "each flip keeps its flag, and so does each budget that any time was spent 
   steps: List<Step>,
 ) {
   set_time_limit(120s)
-  var world = World(1, topic_count: 1), expected = List<Setting>()
+  var world = World(1, topic_count: 1), expected = List<history.Event>()
   for step in steps {
     at = world.now
     if step is :budget(budget) {
-      expected.retain(setting => setting.budget is none or setting.at < at)
-      expected.push(Setting { at, budget })
+      expected.retain(event => event.deed is not :budget(_) or event.at < at)
+      expected.push(history.Event { at, deed: :budget(budget) })
     }
 
     if step is :habits(habits) {
       for i, is_on in switches(habits) {
-        if is_on != switches(world.habits)[i] { expected.push(Setting { at, budget: none }) }
+        if is_on == switches(world.habits)[i] { continue }
+        expected.push(history.Event { at, deed: :habit(Habit.all[i], is_on) })
       }
     }
 
     take_step(edit world, step)
-    expect expected == world.history.events.filter_map(event => match event.deed {
-      :takeover | :release(_) | :move(_) | :widget(_) => none
-      :budget(budget) => Setting { at: event.at, budget }
-      else => Setting { at: event.at, budget: none }
-    })
+    expect world.history.events.filter(event => event.deed is :budget(_) | :habit(_, _)) == expected
   }
 }

@@ -103,7 +103,7 @@ fn label(deed: Deed) -> Text {
     :move(_) => "Move"
     :widget(_) => "Widget"
     :budget(visits) => "Budget {visits}"
-    :habits => "Habits"
+    :habit(_, _) => "Habits"
   }
 }
 
@@ -114,7 +114,7 @@ fn description(deed: Deed) -> Text {
     :move(section) => "Moved {section.label}"
     :widget(widget) => "Added a {widget.label}"
     :budget(visits) => "Set the budget to {visits} an hour"
-    :habits => "Changed the crawler's habits"
+    :habit(habit, is_on) => "Turned {if is_on { "on" } else { "off" }} {habit.label}"
   }
 }
 

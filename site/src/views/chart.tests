@@ -116,10 +116,12 @@ fn skip_days(tab: BrowserTab, count: Int) {
 }
 
 // The thumb is 16 pixels wide, and its middle runs from 5 to 150.
-fn point_at_budget(tab: BrowserTab, budget: Int) {
-  track = tab.bounding_box("Visit budget")
-  x = 8.0 + (track.width - 16.0) * F64(budget - 5) / 145.0
-  tab.point_at("Visit budget", x, track.height / 2.0)
+fn thumb_at(tab: BrowserTab, budget: Int) -> F64 {
+  8.0 + (tab.bounding_box("Visit budget").width - 16.0) * F64(budget - 5) / 145.0
+}
+
+fn point_at_budget(tab: BrowserTab, budget: Int, y: F64 = 8.0) {
+  tab.point_at("Visit budget", thumb_at(tab, budget), y)
 }
 
 test "a budget that was tried for five hours keeps its flag" {
@@ -152,6 +154,48 @@ test "one drag leaves one flag, even if a day passes during it" {
   tab.pointer_up()
   expect text_of(tab, "#clock") > "Day 1, 12:00"
   expect budget_words(tab) == ["Set the budget to 90 an hour · {text_of(tab, "#clock")}"]
+}
+
+test "a drag ends when it's let go, even off the slider or back where it began" {
+  tab = open_paused()
+  point_at_budget(tab, 30)
+  tab.pointer_down()
+  point_at_budget(tab, 60)
+  tab.press("d")
+  point_at_budget(tab, 30, y: -100.0)
+  tab.press("d")
+  tab.pointer_up()
+
+  // Each of the keys' steps is a change of its own, and a press that moves nothing is none.
+  for key in ["d", "right", "d", "right", "d"] { tab.press(key) }
+  point_at_budget(tab, 40)
+  tab.pointer_down()
+  tab.pointer_up()
+  expect budget_words(tab) == [
+    "Set the budget to 30 an hour · Day 3, 00:00",
+    "Set the budget to 35 an hour · Day 4, 00:00",
+    "Set the budget to 40 an hour · Day 5, 00:00",
+  ]
+}
+
+test "each drag of a finger leaves one flag, even if it's interrupted" {
+  tab = open_paused()
+  tab.focus("Visit budget")
+  tab.finger_down("Visit budget", thumb_at(tab, 30), 8.0)
+  tab.finger_move("Visit budget", thumb_at(tab, 60), 8.0)
+  tab.press("d")
+  tab.finger_move("Visit budget", thumb_at(tab, 90), 8.0)
+  tab.finger_up()
+  tab.press("d")
+  tab.finger_down("Visit budget", thumb_at(tab, 90), 8.0)
+  tab.finger_move("Visit budget", thumb_at(tab, 120), 8.0)
+  tab.cancel_touch()
+  for key in ["d", "left"] { tab.press(key) }
+  expect budget_words(tab) == [
+    "Set the budget to 90 an hour · Day 2, 00:00",
+    "Set the budget to 120 an hour · Day 3, 00:00",
+    "Set the budget to 115 an hour · Day 4, 00:00",
+  ]
 }
 
 test "each flip of a habit has its own flag, which says what it did" {

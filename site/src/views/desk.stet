@@ -1,7 +1,7 @@
 // What the maintainer can do: change the site, and set up the crawler.
 import ../rules/catalog { Section }
 import ../rules/clock { hour }
-import ../rules/crawler { Habits }
+import ../rules/crawler { Habit, Habits }
 import ../rules/docs { Release }
 import ../rules/pacer { allowed_per_hour, least_budget, most_budget }
 import ../simulation
@@ -68,9 +68,24 @@ view Widgets() {
   </div>
 }
 
+// A drag has a flag on the chart once it has moved the slider.
+type Drag = released | pressed | moved
+
 view Budget() {
+  var drag = Drag.released
   live budget = simulation.world.budget
   live last_hour = simulation.world.ours.visits_since(simulation.world.now - hour)
+
+  fn slide(choice: pacer.Budget) {
+    simulation.set_budget(choice, continues_drag: @drag == :moved)
+    if @drag == :pressed { @drag = :moved }
+  }
+
+  // Time may have passed since the slider last moved, so the flag is brought up to this moment.
+  fn let_go() {
+    if @drag == :moved { simulation.set_budget(@budget, continues_drag: true) }
+    @drag = :released
+  }
 
   <div class="task">
     <h3 class="budget-title">
@@ -84,7 +99,11 @@ view Budget() {
       max={most_budget}
       step="5"
       value={@budget}
-      on.input={simulation.set_budget(value)}
+      on.pointerdown={@drag = :pressed}
+      on.input={slide(value)}
+      on.pointerup={let_go()}
+      on.pointercancel={let_go()}
+      on.change={let_go()}
     />
     <div class="gauge" aria-hidden="true">
       <div class="used" style.width="{along_slider(@last_hour)}%"></div>
@@ -107,20 +126,20 @@ fn along_slider(visits: Int) -> F64 {
 
 view HabitSwitches(habits: Habits) {
   <div class="task">
-    <Habit
-      label="Learn change rates"
+    <Switch
+      label={Habit.learns_rates.label}
       hint="Return sooner to pages that keep changing, or have moved."
       is_on={habits.learns_rates}
       on.switch={simulation.set_habits(Habits { ..simulation.world.habits, learns_rates: value })}
     />
-    <Habit
-      label="Weigh by readers"
+    <Switch
+      label={Habit.weighs_readers.label}
       hint="Guard the pages that most searches end at."
       is_on={habits.weighs_readers}
       on.switch={simulation.set_habits(Habits { ..simulation.world.habits, weighs_readers: value })}
     />
-    <Habit
-      label="Exclude endless families"
+    <Switch
+      label={Habit.excludes_families.label}
       hint="Give up on addresses that only show duplicates."
       is_on={habits.excludes_families}
       on.switch={simulation.set_habits(Habits {
@@ -132,7 +151,7 @@ view HabitSwitches(habits: Habits) {
   </div>
 }
 
-view Habit(label: Str, hint: Str, is_on: Bool, on.switch: Bool) {
+view Switch(label: Str, hint: Str, is_on: Bool, on.switch: Bool) {
   <label class="habit">
     <span>{label}<small class="note">{hint}</small></span>
     <input
