@@ -1,4 +1,4 @@
-import test_tabs { BrowserTab, becomes_true, css, wait }
+import test_tabs { BrowserTab, becomes_true, css, role, wait }
 import ../helpers { open_paused, outdated_percent, text_of, twin_after }
 
 with test_tabs
@@ -207,4 +207,55 @@ test "each flip of a habit has its own flag, which says what it did" {
     "Turned off Weigh by readers · Day 5, 00:00",
     "Turned on Weigh by readers · Day 5, 00:00",
   ]
+}
+
+const label_selector = ".flag span"
+
+fn open_wide() -> BrowserTab {
+  tab = open_paused()
+  tab.resize(1440, 900)
+  tab
+}
+
+test "a release and a move at one moment share a label, which names the release" {
+  tab = open_wide()
+  skip_days(tab, 4)
+  tab.click("Publish a major release")
+  tab.click("Move /guides to /learn")
+  expect text_of(tab, label_selector) == "Takeover | v5.0.0 +1"
+  expect text_of(tab, "#our-share") == "69.5%"
+
+  shared = css(label_selector, text: "v5.0.0 +1")
+  tab.hover(shared)
+  wait(1s)
+  expect tab.texts(role(:tooltip))
+    == ["Published v5.0.0 · Day 5, 00:00 Moved Guides · Day 5, 00:00"]
+  expect tab.name_of(shared) == "Published v5.0.0 · Day 5, 00:00; Moved Guides · Day 5, 00:00"
+}
+
+test "with no release among them, a shared label names the move" {
+  tab = open_wide()
+  skip_days(tab, 4)
+  tab.click("Move /guides to /learn")
+  tab.type("Visit budget", "60")
+  tab.click("Add a tag filter")
+  tab.type("Visit budget", "90")
+  expect text_of(tab, label_selector) == "Takeover | Move +2"
+  expect budget_words(tab) == ["Set the budget to 90 an hour · Day 5, 00:00"]
+}
+
+test "the keys alone can read a shared label, and each flag that it covers" {
+  tab = open_wide()
+  skip_days(tab, 4)
+  for label in ["Learn change rates", "Weigh by readers"] { tab.click(label) }
+  expect text_of(tab, label_selector) == "Takeover | Habits +1"
+
+  first = "Turned off Learn change rates · Day 5, 00:00"
+  second = "Turned off Weigh by readers · Day 5, 00:00"
+  tab.focus(css("#plot"))
+  for words in ["Your crawler took over · Day 1, 00:00", "{first} {second}", first, second] {
+    tab.press("tab")
+    wait(1s)
+    expect tab.texts(role(:tooltip)) == [words]
+  }
 }
