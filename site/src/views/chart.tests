@@ -1,3 +1,4 @@
+import random
 import test_tabs { BrowserTab, becomes_true, css, role, wait }
 import ../helpers { open_paused, outdated_percent, text_of, twin_after }
 
@@ -257,5 +258,63 @@ test "the keys alone can read a shared label, and each flag that it covers" {
     tab.press("tab")
     wait(1s)
     expect tab.texts(role(:tooltip)) == [words]
+  }
+}
+
+// The name that a label would give a flag with these words.
+fn name_for(words: Str) -> Text {
+  match words.split(' ').list() {
+    ["Your", ..] => "Takeover"
+    ["Published", version, ..] => version
+    ["Moved", ..] => "Move"
+    ["Added", ..] => "Widget"
+    ["Set", _, _, _, budget, ..] => "Budget {budget}"
+    ["Turned", ..] => "Habits"
+    else => panic("no flag says {words}")
+  }
+}
+
+// From left to right, the labels have to use up the flags, and each has to name the right one.
+fn expect_every_flag_labeled(tab: BrowserTab) {
+  flags = flag_words(tab)
+  var done = 0
+  for text in tab.texts(css(label_selector)) {
+    (name, others) = text.cut_text(" +")
+    count = 1 + (others?.to_int() else 0)
+    covered = flags[done..done + count]
+    named = covered.last_where(words => words.starts_with("Published"))
+      else covered.last_where(words => words.starts_with("Moved"))
+      else covered[count - 1]
+    expect name == name_for(named)
+    if others is not none {
+      expect tab.count(css("[data-tip='{covered.join("\\a ")}']")) >= 1 and count > 1
+    }
+
+    done += count
+  }
+
+  expect done == flags.size
+}
+
+fn act_at_random(tab: BrowserTab, edit rng: random.Rng) {
+  match rng.below(8) {
+    0 => tab.click("Publish a patch release")
+    1 => tab.click(css("#moved + button"))
+    2 => tab.type("Visit budget", "{5 * (1 + rng.below(30))}")
+    3 => tab.click("Weigh by readers")
+    4 => if not tab.is_visible("Every widget is live") {
+      tab.click(css("button", showing: "Add a"))
+    }
+    else => tab.click("Skip a day")
+  }
+}
+
+test "whatever is done, every flag is named or counted by exactly one label" {
+  set_time_limit(120s)
+  tab = open_paused()
+  var rng = random.new(each(1, 2))
+  for _ in 0..20 {
+    act_at_random(tab, edit rng)
+    expect_every_flag_labeled(tab)
   }
 }
