@@ -45,6 +45,10 @@ p, dl, dd { margin: 0 }
 }
 
 .note { color: var(--muted-foreground); font-size: 0.8rem; line-height: 1.4 }
+
+/* The tip of a label that flags share has a line for each. */
+[role=tooltip] { white-space: pre-line }
+
 td.address { vertical-align: middle; line-height: 1.8 }
 .address { font-family: var(--mono); font-size: 0.78rem; overflow-wrap: anywhere }
 

@@ -1,6 +1,6 @@
 // Where things go on the chart, in percents of its width and height from the top left corner.
 import ./clock { day }
-import ./history { Event, Sample }
+import ./history { Sample }
 
 const shortest_span = 8 * day
 
@@ -41,7 +41,4 @@ pub fn Plot.day_marks(self) -> List<Int> {
   List.filled_by(6, i => first + i * 3 * day).filter(time => @x(time) < 95.0)
 }
 
-pub fn Plot.has_room_for_label(self, events: [Event], index: Int) -> Bool {
-  next = events.get(index + 1) else return true
-  next.at - events[index].at >= @span / label_parts
-}
+pub fn Plot.label_room(self) -> Int { @span / label_parts }

@@ -22,9 +22,3 @@ test "the scale is never empty, and never passes 100%" {
   expect Plot.fitting([]).top == 20
   expect Plot.fitting([Sample { at: 0, ours: 1.0, rival: 0.0 }]).top == 100
 }
-
-test "of two events that are close, only the later has a label" {
-  events = [0, 3 * day, 4 * day].map(at => Event { at, deed: :takeover })
-  plot = Plot { start: 0, span: 16 * day, top: 20 }
-  expect [0, 1, 2].map(i => plot.has_room_for_label(events, i)) == [true, false, true]
-}

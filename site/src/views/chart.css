@@ -16,7 +16,8 @@ i { width: 8px; height: 8px; border-radius: 50%; background: currentColor; trans
 .day { top: calc(100% + 0.3rem); translate: -50%; color: var(--muted-foreground); white-space: nowrap }
 
 .flag { top: -1.2rem; bottom: 0; width: 6px; border-left: 1px dashed rgb(255 255 255 / 0.4) }
-.flag span { margin-left: 1px; padding-left: 0.25rem; background: var(--panel); white-space: nowrap }
+.plot > .label { top: -1.2rem; z-index: 1 }
+.label { margin-left: 1px; padding-left: 0.25rem; background: var(--panel); white-space: nowrap }
 
 .readout {
   top: 0.25rem;

@@ -1,6 +1,7 @@
 // The outdated share over the last two weeks, for both crawlers.
 import ../rules/clock
 import ../rules/history { Deed, Sample }
+import ../rules/labels
 import ../rules/plot { Plot }
 import ../rules/wording { percent }
 import ../simulation
@@ -78,11 +79,28 @@ view Axes(plot: Plot) {
   }
 }
 
+// The flags aren't grouped in the markup, so one that has the focus keeps it as the labels change.
 view Flags(plot: Plot) {
   live events = simulation.world.history.events
+  live starting_at =
+    Map.of(labels.arrange(@events, plot.label_room()), label => (label.first, label))
 
   for i, happening in @events key i {
-    tip = "{description(happening.deed)} · {clock.stamp(happening.at)}"
+    label = @starting_at.get(i)
+    if label is some(shared) and shared.is_shared() {
+      covered = @events[shared.first..shared.end].map(words)
+      <span
+        class="label"
+        role="img"
+        aria-label={covered.join("; ")}
+        tabindex="0"
+        style.left="{plot.x(happening.at)}%"
+        data-tip={covered.join("\n")}
+      >
+        {shared.text(@events)}
+      </span>
+    }
+    tip = words(happening)
     <div
       class="flag"
       role="img"
@@ -91,20 +109,15 @@ view Flags(plot: Plot) {
       style.left="{plot.x(happening.at)}%"
       data-tip={tip}
     >
-      if plot.has_room_for_label(@events, i) { <span>{label(happening.deed)}</span> }
+      if label is some(own) and not own.is_shared() {
+        <span class="label">{own.text(@events)}</span>
+      }
     </div>
   }
 }
 
-fn label(deed: Deed) -> Text {
-  match deed {
-    :takeover => "Takeover"
-    :release(version) => version
-    :move(_) => "Move"
-    :widget(_) => "Widget"
-    :budget(visits) => "Budget {visits}"
-    :habit(_, _) => "Habits"
-  }
+fn words(happening: history.Event) -> Text {
+  "{description(happening.deed)} · {clock.stamp(happening.at)}"
 }
 
 fn description(deed: Deed) -> Text {

@@ -55,19 +55,19 @@ test "a release is flagged, and its jump shows even while paused" {
     and last.is_near(outdated_percent(twin, twin.ours), 0.01)
 }
 
-test "the keys alone can read a past share, and a flag that has no room for a label" {
+test "the keys alone can read a past share, and a flag that shares a label" {
   tab = open_paused()
   tab.press("d")
   tab.press("r")
   tab.press("r")
-  expect text_of(tab, ".flag span") == "Takeover | v4.4.0"
+  expect text_of(tab, ".label") == "Takeover | v4.4.0 +1"
   tab.focus("How it works")
   tab.press("tab")
   expect tab.is_focused(css("#plot"))
   tab.press("left")
   expect tab.texts(css(".readout p"))[0] == "Day 1, 23:00"
 
-  for _ in 0..2 { tab.press("tab") }
+  for _ in 0..3 { tab.press("tab") }
   wait(1s)
   expect tab.is_visible("Published v4.3.0 · Day 2, 00:00")
 }
@@ -210,8 +210,6 @@ test "each flip of a habit has its own flag, which says what it did" {
   ]
 }
 
-const label_selector = ".flag span"
-
 fn open_wide() -> BrowserTab {
   tab = open_paused()
   tab.resize(1440, 900)
@@ -223,10 +221,10 @@ test "a release and a move at one moment share a label, which names the release"
   skip_days(tab, 4)
   tab.click("Publish a major release")
   tab.click("Move /guides to /learn")
-  expect text_of(tab, label_selector) == "Takeover | v5.0.0 +1"
+  expect text_of(tab, ".label") == "Takeover | v5.0.0 +1"
   expect text_of(tab, "#our-share") == "69.5%"
 
-  shared = css(label_selector, text: "v5.0.0 +1")
+  shared = css(".label", text: "v5.0.0 +1")
   tab.hover(shared)
   wait(1s)
   expect tab.texts(role(:tooltip))
@@ -241,7 +239,7 @@ test "with no release among them, a shared label names the move" {
   tab.type("Visit budget", "60")
   tab.click("Add a tag filter")
   tab.type("Visit budget", "90")
-  expect text_of(tab, label_selector) == "Takeover | Move +2"
+  expect text_of(tab, ".label") == "Takeover | Move +2"
   expect budget_words(tab) == ["Set the budget to 90 an hour · Day 5, 00:00"]
 }
 
@@ -249,7 +247,7 @@ test "the keys alone can read a shared label, and each flag that it covers" {
   tab = open_wide()
   skip_days(tab, 4)
   for label in ["Learn change rates", "Weigh by readers"] { tab.click(label) }
-  expect text_of(tab, label_selector) == "Takeover | Habits +1"
+  expect text_of(tab, ".label") == "Takeover | Habits +1"
 
   first = "Turned off Learn change rates · Day 5, 00:00"
   second = "Turned off Weigh by readers · Day 5, 00:00"
@@ -278,7 +276,7 @@ fn name_for(words: Str) -> Text {
 fn expect_every_flag_labeled(tab: BrowserTab) {
   flags = flag_words(tab)
   var done = 0
-  for text in tab.texts(css(label_selector)) {
+  for text in tab.texts(css(".label")) {
     (name, others) = text.cut_text(" +")
     count = 1 + (others?.to_int() else 0)
     covered = flags[done..done + count]
