@@ -1,5 +1,5 @@
 import random
-import test_tabs { BrowserTab, becomes_true, css, role, wait }
+import test_tabs { BoundingBox, BrowserTab, becomes_true, css, role, wait }
 import ../helpers { open_paused, outdated_percent, text_of, twin_after }
 
 with test_tabs
@@ -315,4 +315,50 @@ test "whatever is done, every flag is named or counted by exactly one label" {
     act_at_random(tab, edit rng)
     expect_every_flag_labeled(tab)
   }
+}
+
+// Each label is inside the panel, and has nothing over it.
+fn expect_whole_labels(tab: BrowserTab) {
+  panel = tab.bounding_box(css("[aria-labelledby=score-title]"))
+  lines = tab.bounding_boxes(css(".flag")).map(flag => BoundingBox { ..flag, width: 1.0 })
+  boxes = tab.bounding_boxes(css(".label"))
+  for i, box in boxes {
+    expect panel.x < box.x and box.x + box.width < panel.x + panel.width and panel.y < box.y
+    expect not boxes[..i].any(other => other.overlaps(box))
+    expect not lines.any(line => line.overlaps(box))
+  }
+
+  expect not tab.overflows_horizontally(css(".label"))
+  expect not tab.overflows_horizontally(css("html"))
+}
+
+test "flags that are a day apart have whole labels, as the window shrinks" {
+  tab = open_wide()
+  skip_days(tab, 1)
+  tab.click("Add a tag filter")
+  skip_days(tab, 1)
+  tab.type("Visit budget", "120")
+  skip_days(tab, 1)
+  tab.click("Publish a major release")
+  expect flag_words(tab).size == 4
+  for (width, height) in [(1440, 900), (1280, 720), (390, 800), (360, 740)] {
+    tab.resize(width, height)
+    expect_whole_labels(tab)
+    expect_every_flag_labeled(tab)
+    expect tab.texts(css(".label")).any(text => text.starts_with("v5.0.0"))
+  }
+}
+
+test "a release on each of 14 days leaves whole labels on a phone" {
+  set_time_limit(120s)
+  tab = open_paused()
+  tab.resize(360, 740)
+  for _ in 0..14 {
+    tab.press("r")
+    tab.press("d")
+  }
+
+  expect text_of(tab, "#clock") == "Day 15, 00:00" and flag_words(tab).size == 15
+  expect_whole_labels(tab)
+  expect_every_flag_labeled(tab)
 }
