@@ -362,3 +362,19 @@ test "a release on each of 14 days leaves whole labels on a phone" {
   expect_whole_labels(tab)
   expect_every_flag_labeled(tab)
 }
+
+// The chart is narrowest just above each of the widths at which the panels restack.
+const window_widths = [360, 390, 600, 820, 821, 1000, 1240, 1241, 1280, 1440, 2560]
+
+test "whatever is done, every label is whole at every width" {
+  set_time_limit(120s)
+  tab = open_paused()
+  var rng = random.new(each(3, 4))
+  for _ in 0..4 {
+    for _ in 0..6 { act_at_random(tab, edit rng) }
+    for width in window_widths {
+      tab.resize(width, 800)
+      expect_whole_labels(tab)
+    }
+  }
+}
