@@ -30,6 +30,7 @@ Press `?` for a guide and the keys. On the chart, the arrow keys read each hour,
 - Each change of the budget keeps its flag, with two exceptions. One drag of the slider leaves one flag, with the budget that it ended on and the time that it was let go. And a change replaces the last budget flag if no simulated time has passed since that one. A step by the arrow keys is a change of its own.
 - Flags that are too close for a label each share one, as in "v5.0.0 +1". It names the latest release among them, or failing that the latest move, or failing that the latest flag, and counts the others. Each flag's line stays at its own time.
 - Pointing at a shared label lists all that it covers, oldest first, each with its time, and a screen reader gets the same. Tab stops at the shared label, and then at each of its flags.
+- At any window width from 360 up, also after a resize, each label is whole and inside the chart's panel, with no other label or flag's line over it. A label begins at its first flag, unless the chart's edge pushes it back.
 
 ## The rules, and what's proved
 

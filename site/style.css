@@ -45,10 +45,6 @@ p, dl, dd { margin: 0 }
 }
 
 .note { color: var(--muted-foreground); font-size: 0.8rem; line-height: 1.4 }
-
-/* The tip of a label that flags share has a line for each. */
-[role=tooltip] { white-space: pre-line }
-
 td.address { vertical-align: middle; line-height: 1.8 }
 .address { font-family: var(--mono); font-size: 0.78rem; overflow-wrap: anywhere }
 
@@ -56,6 +52,14 @@ td.address { vertical-align: middle; line-height: 1.8 }
 .standing.fresh { background: #175456; color: #c9fff5 }
 .standing.old_answer { background: var(--old-answer) }
 .standing.old_link { background: var(--old-link) }
+
+/* The list of the flags that share a label. */
+.floating-panel.covered {
+  --popover-width: max-content;
+  font: 0.8rem / 1.5 var(--font-sans);
+  white-space: normal;
+}
+.covered > * { overscroll-behavior: contain }
 
 .reader { grid-area: reader; display: grid; grid-template-rows: 1fr auto; gap: 0.75rem }
 

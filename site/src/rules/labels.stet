@@ -1,8 +1,12 @@
 // The labels of the chart's flags. Flags that are too close for a label each share one.
 import ./history { Deed, Event }
 
+// The strip above the chart. Places and widths are in the chart's own unit, which is seconds, and
+// every letter has the same width.
+pub data Strip { left: Int, right: Int, letter: Size }
+
 // It covers the flags in `first..end`. It names the one at `named`, and counts the others.
-pub data Label { first: Size, end: Size, named: Size }
+pub data Label { first: Size, end: Size, named: Size, left: Int = 0, right: Int = 0 }
 
 pub fn Label.is_shared(self) -> Bool { @end - @first > 1 }
 
@@ -29,16 +33,21 @@ table weight(deed: Deed) -> Int {
   else        => 0
 }
 
-// A label needs `room` seconds of the chart.
-pub fn arrange(events: [Event], room: Int) -> List<Label> {
-  claim covers_in_order(result, events.size)
-  claim every label in result { names_the_cause(label, events) }
+pub fn arrange(events: [Event], strip: Strip) -> List<Label> {
+  claim are_sound(result, events, events.size, strip)
 
   var labels = List<Label>()
-  for i, event in events {
-    var label = Label { first: i, end: i + 1, named: i }
-    if labels.last() is some(before) and event.at - events[before.first].at < room {
-      label = join(before, label, events)
+  for i in 0..events.size {
+    invariant are_sound(labels, events, i, strip)
+
+    var label = place(Label { first: i, end: i + 1, named: i }, events, strip)
+
+    // A label that has grown may be pushed back from the right edge, and into yet another.
+    while labels.last() is some(before) and label.left < before.right {
+      invariant are_sound(labels, events, label.first, strip) and label.end == i + 1
+      invariant names_the_cause(label, events) and is_whole(label, events, strip)
+
+      label = place(join(before, label, events), events, strip)
       labels.pop()
     }
 
@@ -54,23 +63,50 @@ fn join(earlier: Label, later: Label, events: [Event]) -> Label {
   Label { first: earlier.first, end: later.end, named }
 }
 
+// A label begins at its first flag if it fits there, and reaches at least to its last. It has one
+// letter to spare, for its margins.
+fn place(label: Label, events: [Event], strip: Strip) -> Label {
+  width = (label.text(events).size + 1) * strip.letter
+  left = max(min(events[label.first].at, strip.right - width), strip.left)
+  Label { ..label, left, right: max(left + width, min(events[label.end - 1].at, strip.right)) }
+}
+
+// All that's claimed of the labels of the first `count` flags.
+spec fn are_sound(labels: [Label], events: [Event], count: Int, strip: Strip) -> Bool {
+  covers_in_order(labels, count) and are_apart(labels) and every label in labels {
+    names_the_cause(label, events) and is_whole(label, events, strip)
+  }
+}
+
 // Each label begins where the one before it ended, so each of `count` flags has exactly one.
 spec fn covers_in_order(labels: [Label], count: Int) -> Bool {
-  (labels.last()?.end else 0) == count
-    and every i, label in labels {
-      label.first < label.end <= count and label.first == if i == 0 { 0 } else { labels[i - 1].end }
-    }
+  (labels.last()?.end else 0) == count and every i, label in labels {
+    label.first < label.end <= count and label.first == if i == 0 { 0 } else { labels[i - 1].end }
+  }
 }
 
 // It names the latest release, or failing that the latest move, or failing that the latest flag.
 spec fn names_the_cause(label: Label, events: [Event]) -> Bool {
-  label.first <= label.named < label.end
-    and every i in label.first..label.end {
-      match events[label.named].deed {
-        :release(_) => i <= label.named or events[i].deed is not :release(_)
-        :move(_) =>
-          events[i].deed is not :release(_) and (i <= label.named or events[i].deed is not :move(_))
-        else => i <= label.named and events[i].deed is not :release(_) | :move(_)
-      }
+  label.first <= label.named < label.end and every i in label.first..label.end {
+    match events[label.named].deed {
+      :release(_) => i <= label.named or events[i].deed is not :release(_)
+      :move(_) =>
+        events[i].deed is not :release(_) and (i <= label.named or events[i].deed is not :move(_))
+      else => i <= label.named and events[i].deed is not :release(_) | :move(_)
     }
+  }
+}
+
+// It has room for its text, and is inside the strip unless that's too narrow for this label alone.
+spec fn is_whole(label: Label, events: [Event], strip: Strip) -> Bool {
+  needed = (label.text(events).size + 1) * strip.letter
+  label.right - label.left >= needed
+    and label.left >= strip.left
+    and (label.right <= strip.right or needed > strip.right - strip.left)
+}
+
+spec fn are_apart(labels: [Label]) -> Bool {
+  every later in 0..labels.size {
+    every earlier in 0..later { labels[earlier].right <= labels[later].left }
+  }
 }

@@ -1,11 +1,12 @@
 // Where things go on the chart, in percents of its width and height from the top left corner.
 import ./clock { day }
 import ./history { Sample }
+import ./labels { Strip }
 
 const shortest_span = 8 * day
 
-// An event's label needs one part in this many of the chart's width.
-const label_parts = 8
+// One part in this many of the chart's width is kept free.
+const free_parts = 8
 
 // `span` is the time that the chart covers, and `top` the percent of searches at the top of its
 // scale.
@@ -16,8 +17,8 @@ pub fn Plot.fitting(samples: [Sample]) -> Plot {
   start = samples.first()?.at else 0
   recorded = (samples.last()?.at else 0) - start
 
-  // The lines stop short of the right edge, which leaves room for the newest event's label.
-  span = max(recorded * label_parts / (label_parts - 1), shortest_span)
+  // The lines stop short of the right edge, which leaves some room for the newest event's label.
+  span = max(recorded * free_parts / (free_parts - 1), shortest_span)
   Plot { start, span, top: 20 * (peak * 5.0).ceil().to_int_clamped(1, 5) }
 }
 
@@ -41,4 +42,8 @@ pub fn Plot.day_marks(self) -> List<Int> {
   List.filled_by(6, i => first + i * 3 * day).filter(time => @x(time) < 95.0)
 }
 
-pub fn Plot.label_room(self) -> Int { @span / label_parts }
+// Where the labels go, if this many letters fit across the chart.
+pub fn Plot.strip(self, letters: F64) -> Strip {
+  letter = (F64(@span) / letters).ceil().to_int_clamped(0, @span)
+  Strip { left: @start, right: @start + @span, letter: Size(letter) }
+}

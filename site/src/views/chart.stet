@@ -1,4 +1,7 @@
 // The outdated share over the last two weeks, for both crawlers.
+import browser
+import widgets/floating
+import widgets/tooltips
 import ../rules/clock
 import ../rules/history { Deed, Sample }
 import ../rules/labels
@@ -81,24 +84,25 @@ view Axes(plot: Plot) {
 
 // The flags aren't grouped in the markup, so one that has the focus keeps it as the labels change.
 view Flags(plot: Plot) {
+  // How many of a label's letters fit across the chart. The first is a guess, until it's measured.
+  var letters = 50.0
+
   live events = simulation.world.history.events
   live starting_at =
-    Map.of(labels.arrange(@events, plot.label_room()), label => (label.first, label))
+    Map.of(labels.arrange(@events, plot.strip(@letters)), label => (label.first, label))
 
+  fn watch(ruler: HTMLElement) {
+    ResizeObserver(_ => {
+      size = ruler.get_bounding_client_rect()
+      @letters = size.width / size.height
+    }).observe(ruler)
+  }
+
+  <div class="ruler" on.mount={watch(element)}></div>
   for i, happening in @events key i {
     label = @starting_at.get(i)
     if label is some(shared) and shared.is_shared() {
-      covered = @events[shared.first..shared.end].map(words)
-      <span
-        class="label"
-        role="img"
-        aria-label={covered.join("; ")}
-        tabindex="0"
-        style.left="{plot.x(happening.at)}%"
-        data-tip={covered.join("\n")}
-      >
-        {shared.text(@events)}
-      </span>
+      <SharedLabel plot={plot} label={shared} events={@events}/>
     }
     tip = words(happening)
     <div
@@ -110,10 +114,32 @@ view Flags(plot: Plot) {
       data-tip={tip}
     >
       if label is some(own) and not own.is_shared() {
-        <span class="label">{own.text(@events)}</span>
+        <span class="label" style.left="{plot.x(own.left) - plot.x(happening.at)}cqw">
+          {own.text(@events)}
+        </span>
       }
     </div>
   }
+}
+
+// Its list is a card and not a tooltip, since a long one has to scroll.
+view SharedLabel(plot: Plot, label: labels.Label, events: [history.Event]) {
+  live covered = events[label.first..label.end].map(words)
+
+  <tooltips.HoverCard
+    class="label"
+    role="img"
+    aria-label={@covered.join("; ")}
+    tabindex="0"
+    style.left="{plot.x(label.left)}%"
+    style.min-width="{plot.x(events[label.end - 1].at) - plot.x(label.left)}%"
+    placement={floating.Placement { side: :top, align: :center }}
+    popup_class="covered"
+    delay={300ms}
+  >
+    view label() { {label.text(events)} }
+    for i, line in @covered key i { <p>{line}</p> }
+  </tooltips.HoverCard>
 }
 
 fn words(happening: history.Event) -> Text {

@@ -60,7 +60,7 @@ test "the keys alone can read a past share, and a flag that shares a label" {
   tab.press("d")
   tab.press("r")
   tab.press("r")
-  expect text_of(tab, ".label") == "Takeover | v4.4.0 +1"
+  expect text_of(tab, ".label") == "v4.4.0 +2"
   tab.focus("How it works")
   tab.press("tab")
   expect tab.is_focused(css("#plot"))
@@ -103,10 +103,15 @@ test "the arrow keys reach every reading that the pointer does, and stop at each
   }
 }
 
-// What each flag says, from left to right.
-fn flag_words(tab: BrowserTab) -> List<Text> {
-  List.filled_by(tab.count(css(".flag")), i => tab.name_of(css(":nth-child({i + 1} of .flag)")))
+// What a screen reader calls each of the plot's children that match, from left to right.
+fn names_of(tab: BrowserTab, selector: Str) -> List<Text> {
+  List.filled_by(
+    tab.count(css(selector)),
+    i => tab.name_of(css(":nth-child({i + 1} of {selector})")),
+  )
 }
+
+fn flag_words(tab: BrowserTab) -> List<Text> { names_of(tab, ".flag") }
 
 fn budget_words(tab: BrowserTab) -> List<Text> {
   flag_words(tab).filter(words => words.starts_with("Set the budget"))
@@ -225,11 +230,11 @@ test "a release and a move at one moment share a label, which names the release"
   expect text_of(tab, "#our-share") == "69.5%"
 
   shared = css(".label", text: "v5.0.0 +1")
+  covered: List<Text> = ["Published v5.0.0 · Day 5, 00:00", "Moved Guides · Day 5, 00:00"]
+  expect tab.name_of(shared) == covered.join("; ")
   tab.hover(shared)
   wait(1s)
-  expect tab.texts(role(:tooltip))
-    == ["Published v5.0.0 · Day 5, 00:00 Moved Guides · Day 5, 00:00"]
-  expect tab.name_of(shared) == "Published v5.0.0 · Day 5, 00:00; Moved Guides · Day 5, 00:00"
+  expect tab.texts(css(".covered p")) == covered
 }
 
 test "with no release among them, a shared label names the move" {
@@ -255,7 +260,7 @@ test "the keys alone can read a shared label, and each flag that it covers" {
   for words in ["Your crawler took over · Day 1, 00:00", "{first} {second}", first, second] {
     tab.press("tab")
     wait(1s)
-    expect tab.texts(role(:tooltip)) == [words]
+    expect tab.texts(css("[role=tooltip], .covered")) == [words]
   }
 }
 
@@ -275,7 +280,7 @@ fn name_for(words: Str) -> Text {
 // From left to right, the labels have to use up the flags, and each has to name the right one.
 fn expect_every_flag_labeled(tab: BrowserTab) {
   flags = flag_words(tab)
-  var done = 0
+  var done = 0, lists = List<Text>()
   for text in tab.texts(css(".label")) {
     (name, others) = text.cut_text(" +")
     count = 1 + (others?.to_int() else 0)
@@ -284,14 +289,12 @@ fn expect_every_flag_labeled(tab: BrowserTab) {
       else covered.last_where(words => words.starts_with("Moved"))
       else covered[count - 1]
     expect name == name_for(named)
-    if others is not none {
-      expect tab.count(css("[data-tip='{covered.join("\\a ")}']")) >= 1 and count > 1
-    }
-
+    if others is not none { lists.push(covered.join("; ")) }
     done += count
   }
 
   expect done == flags.size
+  expect names_of(tab, ".plot > .label") == lists
 }
 
 fn act_at_random(tab: BrowserTab, edit rng: random.Rng) {
@@ -377,4 +380,26 @@ test "whatever is done, every label is whole at every width" {
       expect_whole_labels(tab)
     }
   }
+}
+
+test "a list that's too long for a phone scrolls to its last flag" {
+  set_time_limit(120s)
+  tab = open_paused()
+  tab.resize(360, 740)
+  for _ in 0..30 { tab.press_in("Exclude endless families", "space") }
+
+  // At the top of the page, the chart is halfway down the window.
+  tab.focus("Play")
+  tab.hover(css(".label"))
+  wait(1s)
+  expect tab.texts(css(".covered p")) == flag_words(tab) and flag_words(tab).size == 31
+
+  card = tab.bounding_box(css(".covered"))
+  expect card.x >= 0.0 and card.x + card.width <= 360.0
+  expect card.y >= 0.0 and card.y + card.height <= 740.0
+  expect not tab.bounding_box(css(".covered p:last-child")).overlaps(card)
+  tab.scroll_by(css(".covered p:first-child"), 0.0, 2000.0)
+  wait(1s)
+  expect tab.bounding_box(css(".covered")) == card
+  expect tab.bounding_box(css(".covered p:last-child")).overlaps(card)
 }
