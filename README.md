@@ -7,14 +7,6 @@ A console over a simulated documentation crawler. You maintain a made-up manual 
 
 It's one page with no server, written in Stet, whose pages are experimental. It has been tried only in Chromium.
 
-## Questions for the owner
-
-The spec settles none of these, so each is as it was built.
-
-1. **Should a redirect count against a family?** Only a duplicate does. If a section moves while its widget's family is under watch, that family's old addresses (up to 60, while exclusion is on) stay "Under watch" and keep getting turns. Counting redirects would exclude the larger of those.
-2. **Should the inspector's promise assume that exclusion stays on?** It allows for turning that off, so it counts the excluded addresses as ahead in line. By day 11, no page is promised less than 4,330 visits, or 7 days on the first budget, even if its turn is next. The alternative is a shorter promise that's void once that switch is turned off.
-3. **Should the keys move from tile to tile on the map?** They pick a page by the search box or the table. Only the pointer can ask which page a given tile is.
-
 ## Using it
 
 - **Watch** the share of searches that return something outdated. On the map, each page's area is its share of searches, so the part that's coral or amber is that figure. The other tabs show the old crawler's index, and what yours believes.
@@ -22,13 +14,13 @@ The spec settles none of these, so each is as it was built.
 - **Tune the crawler:** set its budget, or turn off its habits to see what each is worth.
 - **Look closer:** search, or click a tile, to compare the search's answer with the page's. You can edit that page, and wait for the crawler to find out.
 
-Press `?` for a guide and the keys. On the chart, the arrow keys read each hour, and Tab goes from flag to flag. Nothing is saved, and every run starts from the same site.
+Press `?` for a guide and the keys. On the chart, the arrow keys read each hour, and Tab goes from flag to flag. The keys pick a page by the search box or the table, and only the pointer picks a tile. Nothing is saved, and every run starts from the same site. Nothing but Start over turns back the clock or forgets a visit.
 
 ### The chart's flags
 
 - Each release, move and widget has a flag, and so has each flip of a habit's switch, whose words say which habit and which way.
 - Each change of the budget keeps its flag, with two exceptions. One drag of the slider leaves one flag, with the budget that it ended on and the time that it was let go. And a change replaces the last budget flag if no simulated time has passed since that one. A step by the arrow keys is a change of its own.
-- Flags that are too close for a label each share one, as in "v5.0.0 +1". It names the latest release among them, or failing that the latest move, or failing that the latest flag, and counts the others. Each flag's line stays at its own time.
+- Every flag is named or counted by exactly one label. Flags that are too close for a label each share one, as in "v5.0.0 +1". It names the latest release among them, or failing that the latest move, or failing that the latest flag, and counts the others. Each flag's line stays at its own time.
 - Pointing at a shared label lists all that it covers, oldest first, each with its time, and a screen reader gets the same. Tab stops at the shared label, and then at each of its flags.
 - At any window width from 360 up, also after a resize, each label is whole and inside the chart's panel, with no other label or flag's line over it. A label begins at its first flag, unless the chart's edge pushes it back.
 
@@ -43,13 +35,15 @@ The proofs are about the files in site/src/rules. What they say of the world is 
 | Every known page outside an excluded family eventually gets another turn. | At each tick of the world, every address that your crawler hasn't excluded is either fetched or comes nearer to it, at the budget's pace, by a measure that can't reach zero. That holds however many addresses are discovered. A search entry's own address is never excluded, and nor is a redirect's target, which is the page itself. The old crawler keeps to the same pace for those. | rota, frontier, crawler, crawl, world |
 | The inspector's promise is kept. | Every listed page has a promise. The address that the search has for it is fetched within the promised visits, whatever is done meanwhile, and within the promised days unless the budget is lowered. | promise |
 | Addresses that redirect to one page make one search entry. | In either index, no two entries have addresses that lead to the same page, even partway through a move, or after a move back. In yours, that's also proved from the site's replies alone, and no entry leads to a missing page. No entry is ever dropped, and no search lists a page twice. | docs, world, search |
+| Every flag is named or counted by exactly one label, and every label can be read whole. | For any flags and any width, each flag is under exactly one label. That label names the latest release under it, or failing that the latest move, or failing that the latest flag. Each label is given room for all its letters, apart from every other, and inside the chart unless the chart is narrower than that one label. | labels |
+| A setting that was tried keeps its flag. | Adding a flag drops no other, except that a budget's may take the place of an earlier budget's, from the same moment or when it's told that a drag is going on. | history |
 
 The claims in app.stet cover every handler on the page. None can fetch from the site or run a crawler except through the world, and Start over acts only once the maintainer has agreed.
 
 The proofs stop here:
 
 - They say nothing of a call that panics or never ends. Giving out a turn is proved not to panic, but the rest of a tick is only tested, for up to a simulated year. Indexes and sums that aren't proved safe are checked at run time.
-- The page could still replace its whole world, with an earlier copy or by calling `opening_world` again, and so could a function in world.stet that isn't a method. Tests check that the controls for the site and the crawler don't.
+- The page could still replace its whole world, with an earlier copy or by calling `opening_world` again, and so could a function in world.stet that isn't a method. Tests work every control, tab and shortcut, and each way out of a dialog, and check that only Start over does.
 - Each tick of the 15 days before the page opens learns only by fetching, but nothing is claimed of the code that strings them together, `World.new`.
 
 These are only tested:
@@ -60,9 +54,11 @@ These are only tested:
 - That the learned rates come near the true ones, that each habit helps, and that the new crawler at least halves the old one's outdated share on this site, on the first budget of 30. On a budget of 5 or 10 it doesn't quite.
 - That each widget's family is noticed, and that the error pages, which look like one, are kept.
 - That a search finds the right pages, and that a page comes first in a search for its own title.
+- That each change gets its flag, that a flag stays for two weeks, and that the slider can tell when a drag is going on.
+- That flags share a label only when they're too close, that a label's text, count and list are right, and that the chart is measured and its labels are drawn as they were laid out. Tests in Chromium look at eleven window widths, from 360 to 2560.
 - All that the page shows: the outdated share, the map, the chart, the tables and the promise's words. Page tests compare them with a twin of the simulation.
 
-To check it all, run `stet prove --thorough` and `stet test --thorough --scripts`.
+To check it all, run `stet prove --thorough` and `stet test --thorough --scripts`. The page's tests need Chromium.
 
 ## What the brief left open
 
@@ -72,6 +68,8 @@ To check it all, run `stet prove --thorough` and `stet test --thorough --scripts
 - At least one visit in five goes to the address that has waited longest. A page that few read can still wait for weeks.
 - A page's turn is a visit to the address that the search has for it. If the page has moved, that finds a redirect, and a later visit fetches it.
 - Addresses that differ only in a query's value are a family. One is excluded once 12 of them have shown a page that lives elsewhere, and none has been a page's own. Neither crawler follows links to more than 400 in a family, which keeps memory bounded.
+- A redirect doesn't count against a family, since real pages redirect too once they've moved. So a family whose section moves early can stay "Under watch", and its old addresses keep getting turns.
+- The inspector's promise holds whatever is done to the habits, even though that makes it longer. Exclusion may be turned off, so the excluded addresses count as ahead in line.
 - A visit counts toward the section that its address leads to, even if it only finds a redirect.
 - Once one page has moved, your crawler suspects the rest of its folder, but changes no entry until it has fetched that page.
 - The old crawler has run for 15 days when the page opens, and yours inherits what it saw.
@@ -80,4 +78,4 @@ To check it all, run `stet prove --thorough` and `stet test --thorough --scripts
 
 site/src/rules has the simulation, with no vars or views. Start at world.stet, and then read crawl.stet, where a crawler meets the site. simulation.stet has the page's state, and views/ has the screen.
 
-The page uses Stet's look, icons, data_table, zoomable, tabs, combobox, dialog, toasts, tooltips and shortcuts. It leaves out extra/panes, since the panels restack on a small screen and gain nothing from resizing; tree_view, since the site is one level deep; and menus, since a plain select does for the one list of choices. Stet has no part for charts, so the chart is SVG and the map is a canvas.
+The page uses Stet's look, icons, data_table, zoomable, tabs, combobox, dialog, toasts, tooltips (with its hover card for a shared label's list) and shortcuts. It leaves out extra/panes, since the panels restack on a small screen and gain nothing from resizing; tree_view, since the site is one level deep; and menus, since a plain select does for the one list of choices. Stet has no part for charts, so the chart is SVG and the map is a canvas.

@@ -60,6 +60,22 @@ test "it excludes each widget's family, and keeps the error pages even when they
   expect not visits_duplicates_after(world.ours, 3 * day)
 }
 
+test "a redirect doesn't count against a family, so one whose section moves early stays open" {
+  var world = World(1)
+  count = world.ours.crawler.frontier.families.size
+  while world.ours.crawler.frontier.families.size == count { world.advance(1) }
+  world.move(:start)
+  moved_at = world.now
+  run(edit world, 3 * day)
+
+  frontier = world.ours.crawler.frontier
+  family = frontier.families[count]
+  expect (family.name, family.members, family.duplicates) == ("/start/index?session=*", 5, 0)
+  for known in frontier.known {
+    if known.family == count { expect known.last_visit is some(time) and time > moved_at }
+  }
+}
+
 test "with every widget live, each one's family is excluded within ten days, and no other is" {
   var world = World(1)
   for _ in Widget.all { world.add_widget() }
