@@ -12,17 +12,31 @@ It's one page with no server, written in Stet, whose pages are experimental. It 
 - **Watch** the share of searches that return something outdated. On the map, each page's area is its share of searches, so the part that's coral or amber is that figure. The other tabs show the old crawler's index, and what yours believes.
 - **Change the site:** publish a release, move a section, or add a widget that breeds addresses. The crawler isn't told.
 - **Tune the crawler:** set its budget, or turn off its habits to see what each is worth.
+- **Ask for a recrawl** of a section or the whole site, or of one page from the inspector.
 - **Look closer:** search, or click a tile, to compare the search's answer with the page's. You can edit that page, and wait for the crawler to find out.
 
-Press `?` for a guide and the keys. On the chart, the arrow keys read each hour, and Tab goes from flag to flag. The keys pick a page by the search box or the table, and only the pointer picks a tile. Nothing is saved, and every run starts from the same site. Nothing but Start over turns back the clock or forgets a visit.
+Press `?` for a guide and the keys. On the chart, the arrow keys read each hour, and Tab goes from flag to flag. The keys pick a page by the search box or the table, and only the pointer picks a tile. Nothing is saved, and every run starts from the same site. Nothing but Start over turns back the clock or forgets a visit. Only the newest toast shows, and one that it replaced doesn't come back.
+
+### Recrawls
+
+A request is paid for out of the budget, so a needless one takes visits from busier pages.
+
+- A request covers all its pages, changed or not. Your crawler learns only which pages you asked for, and the old crawler takes no requests.
+- A page waits until it's next fetched, for whatever reason, even by a duplicate address. Finding a redirect isn't enough. One fetch counts for every request that's waiting on that page.
+- Asking again for the same page, section or site replaces its open request. All its pages wait again, and it counts as the newest. Canceling frees the pages that no other request is waiting on. Start over clears all requests.
+- While any page waits, two visits in every five are "Requested", whatever the habits. One in five still goes to the address that has waited longest, and the rest are chosen as usual.
+- Pages that were asked for singly go first, oldest request first. Then the most searched waiting page goes, and ties go in the sitemap's order.
+- When a requested visit finds a redirect, another requested visit follows it, unless the page has stopped waiting. When any other visit finds one, it's followed as usual.
+- Each open request shows its progress, and a time by which it will be done. A page had changed if the fetch that ended its wait found new text or a new address. The last five finished requests stay listed, newest first, and a canceled or replaced one just goes.
+- That time holds unless you then lower the budget, make another request or move a section. It counts two visits for a page that has moved, which the console can see and the crawler can't. Other visits fetch waiting pages too, so it often comes forward.
 
 ### The chart's flags
 
-- Each release, move and widget has a flag, and so has each flip of a habit's switch, whose words say which habit and which way.
+- Each release, move and widget has a flag, and so has each flip of a habit's switch, whose words say which habit and which way. Asking for a section or the site has one too, but a single page or a cancel doesn't.
 - Each change of the budget keeps its flag, with two exceptions. One drag of the slider leaves one flag, with the budget that it ended on and the time that it was let go. And a change replaces the last budget flag if no simulated time has passed since that one. A step by the arrow keys is a change of its own.
 - Every flag is named or counted by exactly one label. Flags that are too close for a label each share one, as in "v5.0.0 +1". It names the latest release among them, or failing that the latest move, or failing that the latest flag, and counts the others. Each flag's line stays at its own time.
-- Pointing at a shared label lists all that it covers, oldest first, each with its time, and a screen reader gets the same. Tab stops at the shared label, and then at each of its flags.
-- At any window width from 360 up, also after a resize, each label is whole and inside the chart's panel, with no other label or flag's line over it. A label begins at its first flag, unless the chart's edge pushes it back.
+- Pointing at a shared label lists all that it covers, oldest first, each with its time, and a screen reader gets the same. A tap opens that list, and a tap elsewhere closes it. Tab stops at the shared label, and then at each of its flags.
+- At any window width from 360 up, also after a resize, each label is whole and inside the chart's panel, with no other label or flag's line over it. A label begins at its first flag, unless the chart's edge pushes it back. The readout keeps to three lines.
 
 ## The rules, and what's proved
 
