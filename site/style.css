@@ -53,6 +53,9 @@ td.address { vertical-align: middle; line-height: 1.8 }
 .standing.old_answer { background: var(--old-answer) }
 .standing.old_link { background: var(--old-link) }
 
+/* A toast has only its text and its ×. The blank button that `announce` asks for is hidden, with its key. */
+.toast > :not(:first-child, :last-child) { display: none }
+
 /* The list of the flags that share a label. */
 .floating-panel.covered {
   --popover-width: max-content;

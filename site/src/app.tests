@@ -76,6 +76,27 @@ test "holding R publishes one release" {
   expect text_of(tab, "#site").starts_with("Your manual (v4.3.0)")
 }
 
+test "only the newest toast shows, for five seconds, and one that it replaced doesn't come back" {
+  tab = open_paused()
+  tab.resize(1280, 720)
+  for _ in 0..3 {
+    wait(1s)
+    tab.press("r")
+  }
+
+  wait(4s)
+  expect tab.texts(css(".toast")) is [toast]
+    and toast.starts_with("v4.5.0 rewrote")
+    and toast.ends_with("Nobody told the crawler. ×")
+  wait(2s)
+  expect tab.count(css(".toast")) == 0
+
+  for _ in 0..2 { tab.press("r") }
+  tab.click("Dismiss")
+  wait(1s)
+  expect tab.count(css(".toast")) == 0
+}
+
 test "a held key does no more than a tapped one, except that D goes on skipping days" {
   set_time_limit(120s)
   command = commands.list[each(0..commands.list.size)]

@@ -52,13 +52,21 @@ task run {
   }
 }
 
+// Shows a toast in place of the one before. Only the kind that has a button goes when its caller is
+// stopped, so this asks for a blank button.
+action announce(text: Str, kind: toasts.Kind = :info) {
+  restart if running
+
+  _ = await toasts.show_with_button(text, "", kind: kind, duration: 5s)
+}
+
 // Moves time on, and announces each family that the crawler excludes meanwhile.
 fn advance(ticks: Int) {
   before = excluded_families()
   @world.advance(ticks)
   for name in excluded_families() {
     if not before.has(name) {
-      toasts.show("The crawler saw through {name} and excluded it.", kind: :success)
+      announce("The crawler saw through {name} and excluded it.", kind: :success)
     }
   }
 }
@@ -80,15 +88,13 @@ pub fn start_over() { @world = World(seed) }
 
 pub fn publish(release: Release) {
   count = @world.publish(release)
-  toasts.show(
-    "{@world.docs.version.text()} rewrote {wording.pages(count)}. Nobody told the crawler."
-  )
+  announce("{@world.docs.version.text()} rewrote {wording.pages(count)}. Nobody told the crawler.")
 }
 
 pub fn move(section: Section) {
   from = Text(@world.docs.folder(section))
   @world.move(section)
-  toasts.show("{from} now redirects to {@world.docs.folder(section)}.")
+  announce("{from} now redirects to {@world.docs.folder(section)}.")
 }
 
 pub fn rewrite(page: Size) { @world.rewrite(page) }
@@ -96,7 +102,7 @@ pub fn rewrite(page: Size) { @world.rewrite(page) }
 pub fn add_widget() {
   widget = @world.docs.next_widget() else return
   @world.add_widget()
-  toasts.show("The {widget.label} is live, and each of its links leads to five more.")
+  announce("The {widget.label} is live, and each of its links leads to five more.")
 }
 
 pub fn set_budget(budget: Budget, continues_drag: Bool) {
