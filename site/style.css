@@ -64,6 +64,9 @@ td.address { vertical-align: middle; line-height: 1.8 }
 }
 .covered > * { overscroll-behavior: contain }
 
+/* The keys may have opened it already when it's tapped. */
+.plot:has(#tapped) .label > .covered { display: none }
+
 .reader { grid-area: reader; display: grid; grid-template-rows: 1fr auto; gap: 0.75rem }
 
 .console {

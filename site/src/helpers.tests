@@ -1,5 +1,5 @@
 // Page tests keep a twin of the page's world, and work out from it what the page should show.
-import test_tabs { BrowserTab, css, open_tab }
+import test_tabs { BrowserTab, css, open_blank_tab, open_tab }
 import ./rules/crawl { Crawl }
 import ./rules/world { World }
 
@@ -8,6 +8,15 @@ pub const ticks_a_day = 8640
 pub fn open_paused() -> BrowserTab {
   tab = open_tab("/")
   tab.click("Pause")
+  tab
+}
+
+pub fn open_on_a_phone() -> BrowserTab {
+  tab = open_blank_tab()
+  tab.add_touch_screen()
+  tab.resize(360, 740)
+  tab.visit("/")
+  tab.tap("Pause")
   tab
 }
 

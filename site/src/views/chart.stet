@@ -122,9 +122,21 @@ view Flags(plot: Plot) {
   }
 }
 
+const above = floating.Placement { side: :top, align: :center }
+
 // Its list is a card and not a tooltip, since a long one has to scroll.
 view SharedLabel(plot: Plot, label: labels.Label, events: [history.Event]) {
+  // A hover card ignores fingers, so a tap opens a panel that looks the same.
+  var is_tapped = false
+
   live covered = events[label.first..label.end].map(words)
+
+  task close_on_a_tap_elsewhere {
+    run while @is_tapped
+
+    await Window.wait_for_press_outside(".covered")
+    @is_tapped = false
+  }
 
   <tooltips.HoverCard
     class="label"
@@ -133,13 +145,29 @@ view SharedLabel(plot: Plot, label: labels.Label, events: [history.Event]) {
     tabindex="0"
     style.left="{plot.x(label.left)}%"
     style.min-width="{plot.x(events[label.end - 1].at) - plot.x(label.left)}%"
-    placement={floating.Placement { side: :top, align: :center }}
+    placement={above}
     popup_class="covered"
     delay={300ms}
+    on.pointerup={@is_tapped = event.touch}
+    on.keydown={@is_tapped = false}
   >
     view label() { {label.text(events)} }
-    for i, line in @covered key i { <p>{line}</p> }
+    <Lines lines={@covered}/>
   </tooltips.HoverCard>
+  if @is_tapped {
+    <floating.Panel
+      id="tapped"
+      anchor={floating.element_before("tapped")}
+      placement={above}
+      popup_class="covered"
+    >
+      <Lines lines={@covered}/>
+    </floating.Panel>
+  }
+}
+
+view Lines(lines: [Text]) {
+  for i, line in lines key i { <p>{line}</p> }
 }
 
 fn words(happening: history.Event) -> Text {

@@ -1,6 +1,6 @@
 import random
 import test_tabs { BoundingBox, BrowserTab, becomes_true, css, role, wait }
-import ../helpers { open_paused, outdated_percent, text_of, twin_after }
+import ../helpers { open_on_a_phone, open_paused, outdated_percent, text_of, twin_after }
 
 with test_tabs
 
@@ -402,4 +402,36 @@ test "a list that's too long for a phone scrolls to its last flag" {
   wait(1s)
   expect tab.bounding_box(css(".covered")) == card
   expect tab.bounding_box(css(".covered p:last-child")).overlaps(card)
+}
+
+test "a tap opens a shared label's list, and a tap anywhere else closes it" {
+  tab = open_on_a_phone()
+  for key in ["r", "d", "d", "d", "d", "r", "r"] { tab.press(key) }
+  expect text_of(tab, ".label") == "v4.3.0 +1 | v4.5.0 +1"
+  (first, second) = (css(".label", showing: "v4.3.0 +1"), css(".label", showing: "v4.5.0 +1"))
+  for elsewhere in ["h1", "#plot"] {
+    tab.tap(second)
+    wait(1s)
+    tab.tap(css(".covered p:first-child"))
+    expect tab.texts(css(".covered p")) == flag_words(tab)[2..]
+    card = tab.bounding_box(css(".covered"))
+    expect card.x >= 0.0
+      and card.x + card.width <= 360.0
+      and not card.overlaps(tab.bounding_box(second))
+    tab.tap(css(elsewhere))
+    expect tab.count(css(".covered")) == 0
+  }
+
+  // Only one list shows at a time, even if the keys opened the other.
+  tab.focus(css("#plot"))
+  tab.press("tab")
+  for (label, covered) in [(first, flag_words(tab)[..2]), (second, flag_words(tab)[2..])] {
+    wait(1s)
+    tab.tap(label)
+    wait(1s)
+    expect tab.texts(css(".covered p")) == covered
+  }
+
+  tab.press("escape")
+  expect tab.count(css(".covered")) == 0
 }
