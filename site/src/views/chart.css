@@ -36,6 +36,7 @@ i { width: 8px; height: 8px; border-radius: 50%; background: currentColor; trans
 
 .readout {
   top: 0.25rem;
+  width: max-content;
   padding: 0.3rem 0.5rem;
   border: 1px solid var(--rule);
   border-radius: 6px;

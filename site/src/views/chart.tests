@@ -435,3 +435,19 @@ test "a tap opens a shared label's list, and a tap anywhere else closes it" {
   tab.press("escape")
   expect tab.count(css(".covered")) == 0
 }
+
+test "the readout keeps to three lines inside the window, all across a phone's chart" {
+  set_time_limit(120s)
+  tab = open_paused()
+  tab.resize(360, 740)
+  skip_days(tab, 9)
+  width = tab.bounding_box(css("#plot")).width
+  for percent in 1..100 by 7 {
+    tab.point_at(css("#plot"), width * F64(percent) / 100.0, 60.0)
+    lines = tab.bounding_boxes(css(".readout p"))
+    expect lines.size == 3
+    for line in lines {
+      expect line.height < 20.0 and line.x > 0.0 and line.x + line.width < 360.0
+    }
+  }
+}
