@@ -3,6 +3,7 @@ import ./clock { day, tick }
 import ./crawler { Choice, Crawler, Finding, Habits, Reason }
 import ./docs { Docs }
 import ./pacer { Budget, Pacer, spendable, visit_cost }
+import ./requests { Fetch, Requests, no_requests }
 import ./routes { Routes }
 import ./web { Revision }
 
@@ -110,8 +111,15 @@ pub spec fn Crawl.kept_turns(self, before: Crawl, from: Int, to: Int, per_hour: 
   }
 }
 
-// Runs one tick, in which there may be a visit.
-pub fn Crawl.advance(edit self, docs: Docs, now: Int, budget: Budget, habits: Habits) {
+// Runs one tick, in which there may be a visit. Returns the page that came back, if one did.
+pub fn Crawl.advance(
+  edit self,
+  docs: Docs,
+  now: Int,
+  budget: Budget,
+  habits: Habits,
+  requests: Requests = no_requests,
+) -> Fetch? {
   // The site is asked for one address at most, and only with the pacer's leave.
   claim Docs.fetch.calls.size <= 1
   claim before Docs.fetch(_, _) { Pacer.admit(now: now) returned true }
@@ -162,12 +170,18 @@ pub fn Crawl.advance(edit self, docs: Docs, now: Int, budget: Budget, habits: Ha
   claim if old @is_at(now - tick) { @is_at(now) }
 
   if @log.first() is some(oldest) and oldest.at <= now - day { @log.pop_front() }
-  if not @pacer.admit(now, budget) { return }
-  Choice { id, reason } = @crawler.choose(now, habits) else return
+  if not @pacer.admit(now, budget) { return none }
+  Choice { id, reason } = try @crawler.choose(now, habits, requests)
   reply = docs.fetch(@crawler.frontier.known[id].address)
-  finding = @crawler.record(id, reply, now)
-  page: Size? = if reply is :found(fetched) { fetched.page } else { none }
-  @log.push_back(Visit { at: now, id, page, reason, finding })
+  fetch: Fetch? = if reply is :found(fetched) {
+    Fetch { page: fetched.page, has_changed: @crawler.index.differs_from(fetched) }
+  } else {
+    none
+  }
+
+  finding = @crawler.record(id, reply, now, requests, is_requested: reason == :requested)
+  @log.push_back(Visit { at: now, id, page: fetch?.page, reason, finding })
+  fetch
 }
 
 pub fn Crawl.visits_since(self, time: Int) -> Int { @log.count(visit => visit.at > time) }
@@ -187,14 +201,15 @@ pub fn learns_only_by_fetching(
   now: Int,
   budget: Budget,
   habits: Habits,
+  requests: Requests,
 ) -> ProofOnly<Bool> {
   claim result
 
   var one = copy crawl, other = copy crawl
-  one.advance(here, now, budget, habits)
-  other.advance(there, now, budget, habits)
+  fetch = one.advance(here, now, budget, habits, requests)
+  is_same_fetch = fetch == other.advance(there, now, budget, habits, requests)
   asked = one.fetched_at(now)
   is_asked_of_both = asked == other.fetched_at(now)
   is_told_apart = asked is some(address) and here.fetch(address) != there.fetch(address)
-  proof_only(is_asked_of_both and (is_told_apart or identical(one, other)))
+  proof_only(is_asked_of_both and (is_told_apart or is_same_fetch and identical(one, other)))
 }

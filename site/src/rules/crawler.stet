@@ -3,6 +3,7 @@ import ./belief
 import ./clock
 import ./frontier { Frontier }
 import ./index { Index }
+import ./requests { Requests, no_requests }
 import ./web { Fetched, Reply }
 
 // With every habit off, it goes round all of its addresses in order.
@@ -44,6 +45,7 @@ pub table Reason | label: Str {
   waited_longest | "Waited longest"
   redirected     | "Following a redirect"
   untried        | "Never tried"
+  requested      | "Requested"
 }
 
 pub table Finding | label: Str {
@@ -65,6 +67,8 @@ pub type Crawler {
   searches: List<F64>,
   // Addresses that a redirect pointed to, which are still to be visited.
   leads: List<Size>,
+  // Where each page was redirected to while it waited on a request, until the page is fetched.
+  pub readonly forwarded: Map<Size, Text>,
   // Pages whose neighbors have turned up at new addresses. That's a guess, and changes no entry.
   pub readonly likely_moved: Set<Size>,
   turns: Int,
@@ -78,27 +82,58 @@ pub fn Crawler.new(sitemap: [Text], take searches: List<F64>) -> Crawler {
 
   var frontier = Frontier()
   for address in sitemap { _ = frontier.add(address) }
-  Crawler { frontier, index: Index(), searches, leads: [], likely_moved: Set(), turns: 0 }
+  Crawler {
+    frontier,
+    index: Index(),
+    searches,
+    leads: [],
+    forwarded: Map(),
+    likely_moved: Set(),
+    turns: 0,
+  }
+}
+
+// The address that a request for this page is served at.
+pub fn Crawler.address_for(self, page: Size) -> Str {
+  if @forwarded.get(page) is some(address) { address } else { @index.entries[page].address }
 }
 
 // Picks the address to visit now. It's none only if no address is open.
-pub fn Crawler.choose(edit self, now: Int, habits: Habits) -> Choice? {
+pub fn Crawler.choose(
+  edit self,
+  now: Int,
+  habits: Habits,
+  requests: Requests = no_requests,
+) -> Choice? {
   claim identical(@index, old @index)
   claim @frontier.took_turn(old @frontier, result?.id, habits.excludes_families)
   claim @frontier.stamped(old @frontier, result?.id, now)
 
-  favorite = @favorite(now, habits)
-  turn = try @frontier.take_turn(favorite?.id, habits.excludes_families, now)
+  favorite = @favorite(now, habits, requests)
+  is_asked = not requests.open.is_empty()
+  turn = try @frontier.take_turn(favorite?.id, habits.excludes_families, now, keeps_round: is_asked)
   @turns += 1
   @leads.retain(id => id != turn.id)
   if turn.is_favorite { favorite } else { Choice { id: turn.id, reason: :waited_longest } }
 }
 
-fn Crawler.favorite(self, now: Int, habits: Habits) -> Choice? {
+fn Crawler.favorite(self, now: Int, habits: Habits, requests: Requests) -> Choice? {
+  if @frontier.is_request_turn() and requests.next() is some(wait) {
+    return Choice { id: try @frontier.id_of(@address_for(wait.page)), reason: :requested }
+  }
+
   if @leads.first() is some(id) { return Choice { id, reason: :redirected } }
+
+  // A waiting page's redirect is left to its request, so it's followed here only after a cancel.
+  for page, address in @forwarded {
+    if requests.is_waiting(page) { continue }
+    return Choice { id: try @frontier.id_of(address), reason: :redirected }
+  }
+
   if not habits.learns_rates and not habits.weighs_readers { return none }
   if @turns % explore_every == 0
-      and @frontier.first_unvisited(habits.excludes_families) is some(id) {
+      and @frontier.first_unvisited(habits.excludes_families) is some(id)
+      and not @forwarded.any((_, address) => address == @frontier.known[id].address) {
     return Choice { id, reason: :untried }
   }
 
@@ -113,14 +148,21 @@ fn Crawler.most_promising(self, now: Int, habits: Habits) -> Size? {
     rate = if habits.learns_rates { entry.belief.rate } else { belief.usual_rate }
     var worth = belief.worth_of_visit(searches, rate, clock.in_days(now - entry.fetched_at))
     if habits.learns_rates and @likely_moved.has(page) { worth += searches * days_saved_by_a_move }
-    if worth > best_worth { (best, best_worth) = (page, worth) }
+    if worth > best_worth and not @forwarded.has(page) { (best, best_worth) = (page, worth) }
   }
 
   best
 }
 
 // Takes in the site's reply for the address with this id.
-pub fn Crawler.record(edit self, id: Int, reply: Reply, now: Int) -> Finding {
+pub fn Crawler.record(
+  edit self,
+  id: Int,
+  reply: Reply,
+  now: Int,
+  requests: Requests = no_requests,
+  is_requested: Bool = false,
+) -> Finding {
   claim @frontier.builds_on(old @frontier)
   claim @index.took_in(old @index, reply, now)
   claim if reply is :redirect(target) { @frontier.protects(target) }
@@ -130,11 +172,23 @@ pub fn Crawler.record(edit self, id: Int, reply: Reply, now: Int) -> Finding {
     :redirect(address) => {
       // A redirect points at a page's own address, so a lead is never excluded.
       lead = @frontier.add_home(address)
-      if not @leads.has(lead) { @leads.push(lead) }
+      if @waiting_at(id, requests) is some(page) { @forwarded[page] = address }
+      if not is_requested and not @leads.has(lead) { @leads.push(lead) }
       :redirect
     }
     :missing => :missing
   }
+}
+
+// The waiting page that would be asked for at the address with this id.
+fn Crawler.waiting_at(self, id: Int, requests: Requests) -> Size? {
+  for _, request in requests.open {
+    for wait in request.waiting {
+      if @address_for(wait.page) == @frontier.known[id].address { return wait.page }
+    }
+  }
+
+  none
 }
 
 fn Crawler.record_page(edit self, id: Int, fetched: Fetched, now: Int) -> Finding {
@@ -144,6 +198,7 @@ fn Crawler.record_page(edit self, id: Int, fetched: Fetched, now: Int) -> Findin
   for link in fetched.links { @frontier.add_link(link) }
   home = @frontier.add_home(fetched.home)
   @note_address(fetched)
+  @forwarded.swap_remove(fetched.page)
   update = @index.store(fetched, now)
   if home != id {
     @frontier.mark_duplicate(id)

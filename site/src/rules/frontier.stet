@@ -38,6 +38,8 @@ pub fn Frontier.id_of(self, address: Str) -> Size? { @ids.get(address) }
 
 pub fn Frontier.longest_wait(self, id: Int) -> Int { @rota.longest_wait(id) }
 
+pub fn Frontier.is_request_turn(self) -> Bool { @rota.is_request_turn() }
+
 // Whether the address may be visited, by a crawler that does or doesn't exclude endless families.
 pub fn Frontier.is_open(self, id: Int, excludes: Bool) -> Bool {
   require 0 <= id < @known.size
@@ -169,7 +171,13 @@ pub fn Frontier.first_unvisited(self, excludes: Bool) -> Size? {
   @known.find_where(known => known.last_visit is none and is_open_among(known, @families, excludes))
 }
 
-pub fn Frontier.take_turn(edit self, favorite: Int?, excludes: Bool, now: Int) -> Turn? {
+pub fn Frontier.take_turn(
+  edit self,
+  favorite: Int?,
+  excludes: Bool,
+  now: Int,
+  keeps_round: Bool = false,
+) -> Turn? {
   claim never panics
   claim @took_turn(old self, result?.id, excludes)
   claim @stamped(old self, result?.id, now)
@@ -178,6 +186,7 @@ pub fn Frontier.take_turn(edit self, favorite: Int?, excludes: Bool, now: Int) -
   turn = try @rota.take_turn(
     favorite,
     id => @known.get(id) is some(known) and is_open_among(known, @families, excludes),
+    keeps_round: keeps_round,
   )
   @known[turn.id].last_visit = now
   turn

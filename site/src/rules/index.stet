@@ -33,6 +33,12 @@ pub spec fn Index.took_in(self, before: Index, reply: Reply, now: Int) -> Bool {
   if reply is :found(fetched) { @stored(before, fetched, now) } else { identical(self, before) }
 }
 
+// Whether the page has new text or a new address, compared with its entry.
+pub fn Index.differs_from(self, fetched: Fetched) -> Bool {
+  @entries.get(fetched.page) is some(entry)
+    and (entry.revision != fetched.revision or entry.address != fetched.home)
+}
+
 pub fn Index.store(edit self, fetched: Fetched, now: Int) -> Update {
   claim @stored(old self, fetched, now)
 

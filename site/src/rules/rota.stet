@@ -3,6 +3,10 @@
 
 pub const fair_every = 5
 
+// While any page is waiting on a request, this many turns after each fair one are kept for those.
+// They come together, so that a redirect can often be followed at once.
+pub const request_turns = 2
+
 pub data Turn { id: Int, is_favorite: Bool }
 
 // `line` has the ids from 0 up, with the one that has waited longest first.
@@ -28,6 +32,8 @@ pub fn Rota.longest_wait(self, id: Int) -> Int {
 
 fn Rota.place_of(self, id: Int) -> Size { @line.find(id) else 0 }
 
+pub fn Rota.is_request_turn(self) -> Bool { @favorites_left >= fair_every - request_turns }
+
 // Adds the next id at the back, where it delays nobody.
 pub fn Rota.join(edit self) {
   claim @size() == old @size() + 1
@@ -36,8 +42,14 @@ pub fn Rota.join(edit self) {
   @line.push(@line.size)
 }
 
-// Gives a turn to an id that's open, and sends that to the back of the line.
-pub fn Rota.take_turn(edit self, favorite: Int?, is_open: fn(Int) -> Bool) -> Turn? {
+// Gives a turn to an id that's open, and sends that to the back of the line. A fair turn that
+// comes early, for want of a favorite, begins a new round of five unless it `keeps_round`.
+pub fn Rota.take_turn(
+  edit self,
+  favorite: Int?,
+  is_open: fn(Int) -> Bool,
+  keeps_round: Bool = false,
+) -> Turn? {
   claim @size() == old @size()
   claim if result is some(turn) { 0 <= turn.id < @size() and is_open(turn.id) }
   claim if result is some(turn) { not turn.is_favorite or turn.id == favorite }
@@ -60,7 +72,8 @@ pub fn Rota.take_turn(edit self, favorite: Int?, is_open: fn(Int) -> Bool) -> Tu
 
   place = try @line.find_where(is_open)
   turn = Turn { id: @line[place], is_favorite: false }
-  @favorites_left = fair_every - 1
+  @favorites_left =
+    (if keeps_round and @favorites_left > 0 { @favorites_left } else { fair_every }) - 1
   @send_back(place)
   turn
 }

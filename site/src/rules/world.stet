@@ -9,6 +9,7 @@ import ./freshness
 import ./history { Deed, History, Sample }
 import ./index { Index }
 import ./pacer { Budget, spendable }
+import ./requests { Requests, Scope }
 import ./routes { Routes }
 
 pub const first_budget = 30
@@ -23,6 +24,7 @@ pub type World {
   pub readonly rival: Crawl,
   pub readonly budget: Budget,
   pub readonly habits: Habits,
+  pub readonly requests: Requests,
   pub readonly history: History,
 }
   claim @ours.agrees_with(@docs.routes) and @rival.agrees_with(@docs.routes)
@@ -101,7 +103,7 @@ pub fn World.new(seed: Int, topic_count: Size = catalog.topics.size) -> World {
 
     now = (done + 1) * tick - past
     docs.drift(now)
-    crawl.advance(docs, now, first_budget, no_habits)
+    _ = crawl.advance(docs, now, first_budget, no_habits)
     if now >= -2 * day and now % hour == 0 { history.add_sample(sample(docs, crawl, crawl, now)) }
   }
 
@@ -115,6 +117,7 @@ pub fn World.new(seed: Int, topic_count: Size = catalog.topics.size) -> World {
     rival: crawl,
     budget: first_budget,
     habits: Habits {},
+    requests: Requests(),
     history,
   }
 }
@@ -155,18 +158,23 @@ fn World.step(edit self) {
 
   @now += tick
   @docs.drift(@now)
-  @ours.advance(@docs, @now, @budget, @habits)
-  @rival.advance(@docs, @now, @budget, no_habits)
+  if @ours.advance(@docs, @now, @budget, @habits, @requests) is some(fetch) {
+    @requests.note_fetch(fetch, @now)
+  }
+
+  _ = @rival.advance(@docs, @now, @budget, no_habits)
   if @now % hour == 0 { @history.add_sample(@sample()) }
 }
 
-// Runs a step of two worlds that have the same crawler, time and settings, and may differ in all
-// else. Our crawler asks both sites for the same address, and comes out the same unless they give
-// different replies. So it learns nothing from the rest of the site, the score or the old crawler.
+// Runs a step of two worlds that have the same crawler, time, settings and requests, and may differ
+// in all else. Our crawler asks both sites for the same address, and comes out the same unless they
+// give different replies. So it learns nothing from the rest of the site, the score or the old
+// crawler.
 pub fn keeps_ours_in_the_dark(take one: World, take other: World) -> ProofOnly<Bool> {
   claim result
 
   spec is_alike = identical(one.ours, other.ours)
+    and identical(one.requests, other.requests)
     and (one.now, one.budget, one.habits) == (other.now, other.budget, other.habits)
   one.step()
   other.step()
@@ -175,7 +183,9 @@ pub fn keeps_ours_in_the_dark(take one: World, take other: World) -> ProofOnly<B
   is_told_apart = asked is some(address) and one.docs.fetch(address) != other.docs.fetch(address)
   proof_only(
     if is_alike {
-      is_asked_of_both and (is_told_apart or identical(one.ours, other.ours))
+      is_asked_of_both
+        and (is_told_apart
+          or identical(one.ours, other.ours) and identical(one.requests, other.requests))
     }
   )
 }
@@ -224,6 +234,10 @@ pub fn World.set_habits(edit self, habits: Habits) {
 
   @habits = habits
 }
+
+pub fn World.ask(edit self, scope: Scope) { @requests.ask(scope, @docs.pages, @now) }
+
+pub fn World.cancel(edit self, scope: Scope) { @requests.cancel(scope) }
 
 // The sample puts a sudden jump on the chart at the moment that it happened.
 fn World.note(edit self, deed: Deed) {

@@ -1,6 +1,7 @@
 import ./docs { Widget }
 import ./freshness
 import ./helpers { Step, run, take_step }
+import ./report
 
 // The mean outdated share on the full site, over the second and third weeks.
 fn settled_share(habits: Habits, budget: Budget = first_budget) -> F64 {
@@ -190,4 +191,45 @@ test "each flip keeps its flag, and so does each budget that any time was spent 
     take_step(edit world, step)
     expect world.history.events.filter(event => event.deed is :budget(_) | :habit(_, _)) == expected
   }
+}
+
+// A checksum of the time, address and reason of each visit in the log.
+fn checksum(crawl: Crawl) -> Int {
+  var sum = 0
+  for row in report.visits(crawl) {
+    for byte in "{row.at} {row.address} {row.reason}".bytes {
+      sum = (sum * 257 + Int(byte)) % 1000003
+    }
+  }
+
+  sum
+}
+
+// The checksums were taken before there were requests.
+test "if nothing is asked for, both crawlers make the visits that they always have" {
+  set_time_limit(120s)
+  var world = World(1)
+  days: List<(Step, Int, Int)> = [
+    (:publish(:major), 755575, 698012),
+    (:move(:guides), 666907, 85910),
+    (:habits(Habits { learns_rates: false }), 116768, 643040),
+    (:move(:guides), 997354, 866668),
+    (:habits(no_habits), 887585, 96034),
+    (:move(:errors), 518428, 372052),
+    (:habits(Habits {}), 859637, 460167),
+    (:budget(150), 897819, 412779),
+  ]
+  for (step, ours, rival) in days {
+    take_step(edit world, step)
+    run(edit world, day)
+    expect (checksum(world.ours), checksum(world.rival)) == (ours, rival)
+  }
+}
+
+test "the old crawler takes no requests" {
+  var world = World(1, topic_count: 2), twin = copy world
+  world.ask(:site)
+  run(edit world, 6 * hour)
+  run(edit twin, 6 * hour)
+  expect world.rival.log == twin.rival.log and world.ours.log != twin.ours.log
 }
