@@ -184,6 +184,11 @@ pub fn Crawl.advance(
   fetch
 }
 
+// The latest time at which `count` more visits will have gone to requests, if pages wait until then.
+pub fn Crawl.time_after_requested(self, count: Int, now: Int, budget: Budget) -> Int {
+  @pacer.time_after(@crawler.frontier.turns_before_request(count), now, budget)
+}
+
 pub fn Crawl.visits_since(self, time: Int) -> Int { @log.count(visit => visit.at > time) }
 
 // The address that was fetched at `now`, if that's when the latest visit was.

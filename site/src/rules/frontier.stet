@@ -40,6 +40,8 @@ pub fn Frontier.longest_wait(self, id: Int) -> Int { @rota.longest_wait(id) }
 
 pub fn Frontier.is_request_turn(self) -> Bool { @rota.is_request_turn() }
 
+pub fn Frontier.turns_before_request(self, count: Int) -> Int { @rota.turns_before_request(count) }
+
 // Whether the address may be visited, by a crawler that does or doesn't exclude endless families.
 pub fn Frontier.is_open(self, id: Int, excludes: Bool) -> Bool {
   require 0 <= id < @known.size

@@ -41,6 +41,14 @@ pub spec fn Pacer.shortfall(self, now: Int) -> Int {
   max(visit_cost - @credit, 1 + max(@next_allowed - now, 0).ceil_div(tick) * allowed_per_hour)
 }
 
+// The latest time at which `others` visits and then one more will have been made, on this budget.
+// The tick at `now` has been run.
+pub fn Pacer.time_after(self, others: Int, now: Int, budget: Budget) -> Int {
+  refused = max(@next_allowed - now - tick, 0).ceil_div(tick)
+  credit = others * visit_cost + max(visit_cost - @credit, 1 + refused * allowed_per_hour)
+  now + credit.ceil_div(spendable(budget)) * tick
+}
+
 // Is asked once a tick, and says whether to make a visit.
 pub fn Pacer.admit(edit self, now: Int, budget: Budget) -> Bool {
   claim @visit_times == if result { old @visit_times + [now] } else { old @visit_times }

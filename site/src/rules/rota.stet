@@ -34,6 +34,13 @@ fn Rota.place_of(self, id: Int) -> Size { @line.find(id) else 0 }
 
 pub fn Rota.is_request_turn(self) -> Bool { @favorites_left >= fair_every - request_turns }
 
+// How many turns come before the last of the next `count` that are kept for requests.
+pub fn Rota.turns_before_request(self, count: Int) -> Int {
+  gone = fair_every - 1 - @favorites_left
+  last = min(gone, request_turns) + count - 1
+  last / request_turns * fair_every + last % request_turns - gone
+}
+
 // Adds the next id at the back, where it delays nobody.
 pub fn Rota.join(edit self) {
   claim @size() == old @size() + 1
