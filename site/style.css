@@ -75,6 +75,7 @@ td.address { vertical-align: middle; line-height: 1.8 }
     "bar bar bar"
     "desk score reader"
     "desk map reader" 1fr
+    "recrawls recrawls recrawls"
     "records records records"
     / 17.5rem minmax(0, 1fr) 19.5rem;
   gap: 0.75rem;
@@ -85,14 +86,14 @@ td.address { vertical-align: middle; line-height: 1.8 }
 
 @media (max-width: 1240px) {
   .console {
-    grid-template: "bar bar" "desk score" "desk map" 1fr "reader reader" "records records"
-      / 17rem minmax(0, 1fr);
+    grid-template: "bar bar" "desk score" "desk map" 1fr "reader reader" "recrawls recrawls"
+      "records records" / 17rem minmax(0, 1fr);
   }
 }
 
 @media (max-width: 820px) {
   .console {
-    grid-template: "bar" "score" "map" "desk" "reader" "records" / minmax(0, 1fr);
+    grid-template: "bar" "score" "map" "desk" "reader" "recrawls" "records" / minmax(0, 1fr);
     padding-inline: 0.5rem;
   }
 }

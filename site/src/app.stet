@@ -12,6 +12,7 @@ import ./views/desk { Desk }
 import ./views/guide { Guide }
 import ./views/inspector { Inspector }
 import ./views/records { Records }
+import ./views/recrawls { Recrawls }
 import ./views/score { Score }
 import ./views/search_box { SearchBox }
 import ./views/site_map { SiteMap }
@@ -40,6 +41,7 @@ view Page() {
       </section>
       <Spending/>
     </div>
+    <Recrawls/>
     <Records/>
     if commands.is_guide_open { <Guide/> }
     <dialog.ConfirmDialog/>

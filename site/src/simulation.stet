@@ -3,9 +3,11 @@ import widgets/toasts
 import ./rules/catalog { Section }
 import ./rules/clock { day, hour, minute, tick }
 import ./rules/crawler { Habits }
+import ./rules/deadline
 import ./rules/docs { Release }
 import ./rules/freshness
 import ./rules/pacer { Budget }
+import ./rules/requests { Scope }
 import ./rules/treemap
 import ./rules/wording
 import ./rules/world { World }
@@ -110,6 +112,26 @@ pub fn set_budget(budget: Budget, continues_drag: Bool) {
 }
 
 pub fn set_habits(habits: Habits) { @world.set_habits(habits) }
+
+pub fn ask(scope: Scope) {
+  @world.ask(scope)
+  time = deadline.done_by(@world, @world.requests.open[scope])
+  announce("The recrawl of {name_of(scope)} will be done by {clock.stamp(time)}.")
+}
+
+pub fn cancel(scope: Scope) {
+  @world.cancel(scope)
+  announce("Canceled the recrawl of {name_of(scope)}.")
+}
+
+// As it reads in the middle of a sentence.
+pub fn name_of(scope: Scope) -> Text {
+  match scope {
+    :page(page) => @world.docs.pages[page].title
+    :section(section) => section.label
+    :site => "the whole site"
+  }
+}
 
 pub fn select(page: Size) { @selected = page }
 

@@ -184,7 +184,8 @@ pub fn Crawl.advance(
   fetch
 }
 
-// The latest time at which `count` more visits will have gone to requests, if pages wait until then.
+// The latest time at which `count` more visits will have gone to requests, if pages wait until
+// then.
 pub fn Crawl.time_after_requested(self, count: Int, now: Int, budget: Budget) -> Int {
   @pacer.time_after(@crawler.frontier.turns_before_request(count), now, budget)
 }

@@ -14,6 +14,7 @@ pub type Deed =
   | release(Text)
   | move(Section)
   | widget(Widget)
+  | recrawl(Section?)  // With no section, it's of the whole site.
   | budget(Int)
   | habit(Habit, is_on: Bool)
 

@@ -21,6 +21,7 @@ fn name_of(deed: Deed) -> Text {
     :release(version) => version
     :move(_) => "Move"
     :widget(_) => "Widget"
+    :recrawl(_) => "Recrawl"
     :budget(visits) => "Budget {visits}"
     :habit(_, _) => "Habits"
   }

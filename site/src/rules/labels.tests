@@ -10,6 +10,9 @@ test "a shared label names the latest release, or else the latest move, or else 
     == ["v5.1.0 +3"]
   expect at_once([:budget(60), :move(:api), :habit(:learns_rates, false)]) == ["Move +2"]
   expect at_once([:takeover, :budget(60)]) == ["Budget 60 +1"]
+  expect at_once([:move(:api), :recrawl(:api)]) == ["Move +1"]
+  expect at_once([:budget(60), :recrawl(none)]) == ["Recrawl +1"]
+  expect at_once([:recrawl(none), :budget(60)]) == ["Budget 60 +1"]
   expect at_once([:takeover]) == ["Takeover"]
   expect at_once([]).is_empty()
 }

@@ -235,7 +235,14 @@ pub fn World.set_habits(edit self, habits: Habits) {
   @habits = habits
 }
 
-pub fn World.ask(edit self, scope: Scope) { @requests.ask(scope, @docs.pages, @now) }
+pub fn World.ask(edit self, scope: Scope) {
+  @requests.ask(scope, @docs.pages, @now)
+  match scope {
+    :page(_) => {}
+    :section(section) => @history.add_event(@now, :recrawl(section))
+    :site => @history.add_event(@now, :recrawl(none))
+  }
+}
 
 pub fn World.cancel(edit self, scope: Scope) { @requests.cancel(scope) }
 

@@ -180,6 +180,7 @@ fn description(deed: Deed) -> Text {
     :release(version) => "Published {version}"
     :move(section) => "Moved {section.label}"
     :widget(widget) => "Added a {widget.label}"
+    :recrawl(section) => "Asked for a recrawl of {section?.label else "the whole site"}"
     :budget(visits) => "Set the budget to {visits} an hour"
     :habit(habit, is_on) => "Turned {if is_on { "on" } else { "off" }} {habit.label}"
   }

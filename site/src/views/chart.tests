@@ -271,6 +271,7 @@ fn name_for(words: Str) -> Text {
     ["Published", version, ..] => version
     ["Moved", ..] => "Move"
     ["Added", ..] => "Widget"
+    ["Asked", ..] => "Recrawl"
     ["Set", _, _, _, budget, ..] => "Budget {budget}"
     ["Turned", ..] => "Habits"
     else => panic("no flag says {words}")
@@ -298,7 +299,7 @@ fn expect_every_flag_labeled(tab: BrowserTab) {
 }
 
 fn act_at_random(tab: BrowserTab, edit rng: random.Rng) {
-  match rng.below(8) {
+  match rng.below(9) {
     0 => tab.click("Publish a patch release")
     1 => tab.click(css("#moved + button"))
     2 => tab.type("Visit budget", "{5 * (1 + rng.below(30))}")
@@ -306,6 +307,7 @@ fn act_at_random(tab: BrowserTab, edit rng: random.Rng) {
     4 => if not tab.is_visible("Every widget is live") {
       tab.click(css("button", showing: "Add a"))
     }
+    5 => tab.click("Recrawl Guides")
     else => tab.click("Skip a day")
   }
 }

@@ -23,6 +23,10 @@ header p { grid-column: 1 / -1 }
 .outdated { color: var(--old-answer) }
 .moved { color: var(--old-link) }
 
+/* The line keeps its room, so that nothing jumps when the wait ends. */
+.recrawl { display: grid; gap: 0.25rem }
+#waiting { min-height: 1lh; color: var(--ours) }
+
 .bars { position: relative; display: flex; align-items: end; height: 4.5rem; border-bottom: 1px solid var(--rule) }
 .bars i { flex: 1; min-height: 1px; margin-inline: 1px; border-radius: 2px 2px 0 0; background: var(--ours); transition: height 0.2s }
 .bars b { position: absolute; inset-block: -0.2rem; border-left: 2px dashed white; translate: -1px }

@@ -48,6 +48,18 @@ view Answers(page: Size, entry: Entry) {
       <p class="address">{@home}</p>
     </div>
     <button on.click={simulation.rewrite(page)}><Icon name={icons.pencil}/>"Edit this page"</button>
+    <Recrawl page={page}/>
+  </div>
+}
+
+view Recrawl(page: Size) {
+  <div class="recrawl">
+    <button on.click={simulation.ask(:page(page))}>
+      <Icon name={icons.refresh_cw}/>"Recrawl this page"
+    </button>
+    <p class="note" id="waiting" role="status">
+      if simulation.world.requests.is_waiting(page) { "This page is waiting for a recrawl." }
+    </p>
   </div>
 }
 
