@@ -132,6 +132,7 @@ test "the guide opens and closes by its buttons" {
   tab = open_paused()
   tab.click("How it works")
   expect tab.is_visible("Things to try")
+  expect tab.has_text(role(:dialog), "a needless request takes visits from busier pages")
   tab.click("Close")
   expect not tab.is_visible("Things to try")
 }

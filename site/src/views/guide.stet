@@ -4,7 +4,7 @@ import widgets/dialog { Dialog }
 import widgets/shortcuts
 import ../commands
 import ../rules/pacer { crawl_delay }
-import ../rules/rota { fair_every }
+import ../rules/rota { fair_every, request_turns }
 
 pub view Guide() {
   <Dialog class="guide" aria-labelledby="guide-title" on.close={commands.show_guide(false)}>
@@ -21,6 +21,16 @@ pub view Guide() {
     <p>
       "A visit tells it only whether a page has changed since the last one. From that it works out each page's pace, "
       "and goes wherever a visit would spare the most readers an outdated result."
+    </p>
+    <h3>"Asking for a recrawl"</h3>
+    <p>
+      "If you know where to look, ask for a section or the whole site above the tables, or press Recrawl this page. "
+      "Each page then waits until it's next fetched, changed or not, and {request_turns} visits in every {fair_every} go to those that wait: single pages first, and then the most searched. "
+      "They come out of the budget, so a needless request takes visits from busier pages."
+    </p>
+    <p>
+      "A request is done by the time that it shows, unless you then lower the budget, make another request or move a section. "
+      "You can cancel it, and asking again starts it afresh."
     </p>
     <h3>"What always holds"</h3>
     <ul>
