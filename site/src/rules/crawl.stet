@@ -161,6 +161,13 @@ pub fn Crawl.advance(
     }
   }
 
+  // What's returned is the page that was fetched.
+  claim if result is some(fetch) {
+    any Docs.fetch(_, _) returned reply { reply is :found(fetched) and fetched.page == fetch.page }
+  }
+
+  claim @crawler.index.refreshed(old @crawler.index, result?.page, now)
+
   // A page that has moved gets its turns too, since a redirect's target is kept and never excluded.
   claim every Docs.fetch(_, _) returned reply {
     if reply is :redirect(target) { @crawler.frontier.protects(target) }

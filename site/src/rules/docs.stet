@@ -159,7 +159,7 @@ fn Docs.widget_links(self, page: Size, address: Str) -> List<Text> {
 
 // Makes the everyday edits that are due by `now`. Each page is edited at random, at its own rate.
 pub fn Docs.drift(edit self, now: Int) {
-  claim identical(@routes, old @routes)
+  claim identical(@routes, old @routes) and identical(@pages, old @pages)
 
   total = @rate_totals.last() else return
   while @next_edit < F64(now) {

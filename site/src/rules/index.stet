@@ -33,6 +33,24 @@ pub spec fn Index.took_in(self, before: Index, reply: Reply, now: Int) -> Bool {
   if reply is :found(fetched) { @stored(before, fetched, now) } else { identical(self, before) }
 }
 
+// No entry has changed but that of `fetched`, which was fetched at `now`.
+pub spec fn Index.refreshed(self, before: Index, fetched: Size?, now: Int) -> Bool {
+  every page: Size {
+    entry = @entries.get(page)
+    if fetched == page {
+      entry?.fetched_at == now
+    } else {
+      identical(entry, before.entries.get(page))
+    }
+  }
+}
+
+pub spec fn Index.is_as_new_as(self, before: Index) -> Bool {
+  every page, was in before.entries {
+    @entries.get(page) is some(entry) and entry.fetched_at >= was.fetched_at
+  }
+}
+
 // Whether the page has new text or a new address, compared with its entry.
 pub fn Index.differs_from(self, fetched: Fetched) -> Bool {
   @entries.get(fetched.page) is some(entry)

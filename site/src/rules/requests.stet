@@ -1,5 +1,6 @@
 // The recrawls that the maintainer has asked for, and the pages that each is still waiting on.
 import ./catalog { Page, Section }
+import ./index { Index }
 
 const finished_kept = 5
 
@@ -36,6 +37,7 @@ pub type Requests {
   pub readonly finished: List<Finished>,
   asked: Int,
 }
+  claim every _, request in @open { not request.waiting.is_empty() }
 
 pub fn Requests.new() -> Requests { Requests { open: Map(), finished: [], asked: 0 } }
 
@@ -47,6 +49,13 @@ pub fn Requests.is_waiting(self, page: Size) -> Bool {
 
 // The first in line.
 pub fn Requests.next(self) -> Wait? {
+  claim (result is none) == @open.is_empty()
+  claim if result is some(first) {
+    (any _, request in @open { request.waiting.has(first) }) and every _, request in @open {
+      every wait in request.waiting { first <= wait }
+    }
+  }
+
   var first: Wait? = none
   for _, request in @open {
     wait = request.waiting.min() else continue
@@ -58,6 +67,16 @@ pub fn Requests.next(self) -> Wait? {
 
 // Replaces any open request for the same scope.
 pub fn Requests.ask(edit self, scope: Scope, pages: [Page], now: Int) {
+  claim every other: Scope {
+    other == scope or identical(@open.get(other), old @open.get(other))
+  }
+
+  claim @open.get(scope) is some(request)
+    and (request.asked_at, request.changed, request.size) == (now, 0, request.waiting.size)
+    and every id: Size {
+      request.waits_on(id) == (id < pages.size and scope.covers(id, pages[id]))
+    }
+
   is_in_bulk = scope is not :page(_)
   var waiting = List<Wait>()
   for id, page in pages {
@@ -75,11 +94,30 @@ pub fn Requests.ask(edit self, scope: Scope, pages: [Page], now: Int) {
   @open[scope] = Request { asked_at: now, size: waiting.size, waiting }
 }
 
-pub fn Requests.cancel(edit self, scope: Scope) { @open.retain((other, _) => other != scope) }
+pub fn Requests.cancel(edit self, scope: Scope) {
+  claim not @open.has(scope)
+  claim every other: Scope {
+    other == scope or identical(@open.get(other), old @open.get(other))
+  }
+
+  @open.retain((other, _) => other != scope)
+}
 
 // One fetch counts for every request that's waiting on its page.
-pub fn Requests.note_fetch(edit self, fetch: Fetch, now: Int) {
+pub fn Requests.note_fetch(edit self, fetched: Fetch?, now: Int) {
+  claim @released(old self, fetched?.page)
+
+  fetch = fetched else return
   for scope, edit request in @open {
+    invariant every other: Scope { @open.has(other) == old @open.has(other) }
+    invariant every other, was in old @open {
+      if _rest.has(other) {
+        identical(@open[other], was)
+      } else {
+        @open[other].released(was, fetch.page)
+      }
+    }
+
     if not request.waits_on(fetch.page) { continue }
     request.waiting.retain(wait => wait.page != fetch.page)
     if fetch.has_changed { request.changed += 1 }
@@ -90,4 +128,69 @@ pub fn Requests.note_fetch(edit self, fetch: Fetch, now: Int) {
 
   @open.retain((_, request) => not request.waiting.is_empty())
   @finished.truncate(finished_kept)
+}
+
+pub spec fn Requests.differ_only_in(self, scope: Scope, before: Requests) -> Bool {
+  every other: Scope {
+    other == scope or identical(@open.get(other), before.open.get(other))
+  }
+}
+
+// The page no longer waits. A request stays open if it has any other page to wait on.
+pub spec fn Requests.released(self, before: Requests, page: Size?) -> Bool {
+  (every scope, _ in @open { before.open.has(scope) }) and every scope, was in before.open {
+    if @open.get(scope) is some(request) {
+      request.released(was, page)
+    } else {
+      every wait in was.waiting { wait.page == page }
+    }
+  }
+}
+
+spec fn Request.released(self, before: Request, page: Size?) -> Bool {
+  @asked_at == before.asked_at
+    and (every wait in @waiting { before.waiting.has(wait) and wait.page != page })
+    and every wait in before.waiting { @waiting.has(wait) or wait.page == page }
+}
+
+// The scope covers the page, and the index hasn't had it since that time.
+pub spec fn is_owed(id: Size, scope: Scope, since: Int, pages: [Page], index: Index) -> Bool {
+  id < pages.size
+    and scope.covers(id, pages[id])
+    and not (index.entries.get(id) is some(entry) and entry.fetched_at > since)
+}
+
+// Each open request waits on just the pages that it's owed, and nothing is dated after `now`.
+pub spec fn Requests.agree_with(self, pages: [Page], index: Index, now: Int) -> Bool {
+  opaque
+  (every _, entry in index.entries { entry.fetched_at <= now }) and every scope, request in @open {
+    request.asked_at <= now and every id: Size {
+      request.waits_on(id) == is_owed(id, scope, request.asked_at, pages, index)
+    }
+  }
+}
+
+// No request is new, and each one of `before` that has gone is owed nothing.
+pub spec fn Requests.carry_on(self, before: Requests, pages: [Page], index: Index) -> Bool {
+  opaque
+  (every scope, request in @open { before.open.get(scope)?.asked_at == request.asked_at })
+    and every scope, request in before.open {
+      @open.has(scope) or every id: Size { not is_owed(id, scope, request.asked_at, pages, index) }
+    }
+}
+
+pub proof fn follow_the_index(
+  before: Requests,
+  after: Requests,
+  pages: [Page],
+  old_index: Index,
+  new_index: Index,
+  page: Size?,
+  from: Int,
+  to: Int,
+) {
+  require from < to, before.agree_with(pages, old_index, from)
+  require after.released(before, page), new_index.refreshed(old_index, page, to)
+  claim after.agree_with(pages, new_index, to) and after.carry_on(before, pages, new_index)
+  claim new_index.is_as_new_as(old_index)
 }

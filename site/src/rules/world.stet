@@ -40,6 +40,16 @@ pub type World {
   // Only the maintainer changes a setting, so none can be used to tip a crawler off.
   claim every method except [set_budget] { @budget == old @budget }
   claim every method except [set_habits] { @habits == old @habits }
+  claim @requests.agree_with(@docs.pages, @ours.crawler.index, @now)
+  // A page that has been fetched stays fetched, and stays in its section.
+  claim every method {
+    identical(@docs.pages, old @docs.pages)
+      and @ours.crawler.index.is_as_new_as(old @ours.crawler.index)
+  }
+  // Only the maintainer opens a request, or closes one that's still owed a page.
+  claim every method except [ask, cancel] {
+    @requests.carry_on(old @requests, @docs.pages, @ours.crawler.index)
+  }
 
 // Time has only run forward since `before`, and both crawlers have carried on from where they were,
 // at a pace of at least `per_hour` visits.
@@ -158,10 +168,18 @@ fn World.step(edit self) {
 
   @now += tick
   @docs.drift(@now)
-  if @ours.advance(@docs, @now, @budget, @habits, @requests) is some(fetch) {
-    @requests.note_fetch(fetch, @now)
-  }
-
+  fetch = @ours.advance(@docs, @now, @budget, @habits, @requests)
+  @requests.note_fetch(fetch, @now)
+  proof requests.follow_the_index(
+    old @requests,
+    @requests,
+    @docs.pages,
+    old @ours.crawler.index,
+    @ours.crawler.index,
+    fetch?.page,
+    old @now,
+    @now,
+  )
   _ = @rival.advance(@docs, @now, @budget, no_habits)
   if @now % hour == 0 { @history.add_sample(@sample()) }
 }
@@ -236,6 +254,9 @@ pub fn World.set_habits(edit self, habits: Habits) {
 }
 
 pub fn World.ask(edit self, scope: Scope) {
+  claim @requests.open.get(scope)?.asked_at == @now
+    and @requests.differ_only_in(scope, old @requests)
+
   @requests.ask(scope, @docs.pages, @now)
   match scope {
     :page(_) => {}
@@ -244,10 +265,31 @@ pub fn World.ask(edit self, scope: Scope) {
   }
 }
 
-pub fn World.cancel(edit self, scope: Scope) { @requests.cancel(scope) }
+pub fn World.cancel(edit self, scope: Scope) {
+  claim not @requests.open.has(scope) and @requests.differ_only_in(scope, old @requests)
+
+  @requests.cancel(scope)
+}
 
 // The sample puts a sudden jump on the chart at the moment that it happened.
 fn World.note(edit self, deed: Deed) {
   @history.add_event(@now, deed)
   @history.add_sample(@sample())
+}
+
+// A request that nobody cancels or replaces is open exactly until each of its pages has been
+// fetched since it was made.
+pub proof fn finishes_when_all_are_fetched(before: World, after: World, scope: Scope) {
+  require after.requests.carry_on(before.requests, after.docs.pages, after.ours.crawler.index)
+  claim if before.requests.open.get(scope) is some(request) {
+    after.requests.open.has(scope) == any id, page in after.docs.pages {
+      scope.covers(id, page)
+        and not (after.ours.crawler.index.entries.get(id) is some(entry)
+          and entry.fetched_at > request.asked_at)
+    }
+  }
+
+  if after.requests.open.get(scope) is some(request) {
+    prove request.waits_on(request.waiting[0].page)
+  }
 }
