@@ -4,6 +4,7 @@ import ./crawler { Choice, Crawler, Finding, Habits, Reason }
 import ./docs { Docs }
 import ./pacer { Budget, Pacer, spendable, visit_cost }
 import ./requests { Fetch, Requests, no_requests }
+import ./rota { fair_every, request_turns }
 import ./routes { Routes }
 import ./web { Revision }
 
@@ -24,7 +25,7 @@ pub type Crawl { pub readonly crawler: Crawler, pub readonly log: Deque<Visit>, 
   }
 
 pub fn Crawl.new(docs: Docs, now: Int) -> Crawl {
-  claim result.crawler.index.entries.is_empty()
+  claim result.crawler.index.entries.is_empty() and result.crawler.forwarded.is_empty()
   claim result.is_at(now)
 
   crawler = Crawler(docs.sitemap(), docs.pages.map(page => F64(page.searches)))
@@ -41,9 +42,11 @@ pub fn starts_in_the_dark(here: Docs, there: Docs, now: Int) -> ProofOnly<Bool> 
   proof_only(if is_alike { identical(one, other) })
 }
 
-// Each search entry's address leads to the page that the entry is for.
+// Each search entry's address leads to the page that the entry is for, and so does each
+// address that a page was forwarded to.
 pub spec fn Crawl.agrees_with(self, routes: Routes) -> Bool {
-  every page, entry in @crawler.index.entries { routes.page_at(entry.address) == page }
+  (every page, entry in @crawler.index.entries { routes.page_at(entry.address) == page })
+    and every page, address in @crawler.forwarded { routes.page_at(address) == page }
 }
 
 // The most credit that can be earned, starting with the tick at `now`, before the address has its
@@ -111,6 +114,51 @@ pub spec fn Crawl.kept_turns(self, before: Crawl, from: Int, to: Int, per_hour: 
   }
 }
 
+// The most credit that can be earned, starting with the tick at `now`, before `count` more visits
+// have gone to requests. Those are the first two in each round of five.
+pub spec fn Crawl.credit_to_requested(self, count: Int, now: Int) -> Int {
+  gone = @crawler.frontier.since_fair()
+  last = min(gone, 2) + count - 1
+  (last / 2 * 5 + last % 2 - gone) * visit_cost + @pacer.shortfall(now)
+}
+
+// The requested visits that the page would take, where `homes` has each page's true address.
+pub spec fn Crawl.cost(self, page: Size, homes: [Text?]) -> Int {
+  if @crawler.address_for(page) == (homes.get(page) else none) { 1 } else { 2 }
+}
+
+// Between `before` and this, the tick at `now` brought each requested visit nearer by `earned`.
+// Or else it made one, and brought the rest nearer.
+pub spec fn Crawl.neared_requests(
+  self,
+  before: Crawl,
+  made_one: Bool,
+  now: Int,
+  earned: Int,
+) -> Bool {
+  (gone, was) = (@crawler.frontier.since_fair(), before.crawler.frontier.since_fair())
+  spent = @pacer.shortfall(now + tick) - before.pacer.shortfall(now) + earned
+  gone == was and spent <= 0
+    or gone == (was + 1) % 5 and spent <= visit_cost and (was >= 2 or made_one)
+}
+
+// In the tick at `now`, no page came to cost more, and a requested visit made headway with `first`.
+pub spec fn Crawl.served(
+  self,
+  before: Crawl,
+  first: Size,
+  fetched: Size?,
+  homes: [Text?],
+  now: Int,
+  earned: Int,
+) -> Bool {
+  opaque
+  made_headway = fetched == first or @cost(first, homes) < before.cost(first, homes)
+  @neared_requests(before, made_headway, now, earned) and every page in 0..homes.size {
+    fetched == page or @cost(page, homes) <= before.cost(page, homes)
+  }
+}
+
 // Runs one tick, in which there may be a visit. Returns the page that came back, if one did.
 pub fn Crawl.advance(
   edit self,
@@ -173,6 +221,12 @@ pub fn Crawl.advance(
     if reply is :redirect(target) { @crawler.frontier.protects(target) }
   }
 
+  claim if old @agrees_with(docs.routes)
+      and requests.next() is some(first)
+      and old @crawler.index.entries.has(first.page) {
+    @served(old self, first.page, result?.page, docs.homes(), now, spendable(budget))
+  }
+
   claim if old @agrees_with(docs.routes) { @agrees_with(docs.routes) }
   claim if old @is_at(now - tick) { @is_at(now) }
 
@@ -194,7 +248,11 @@ pub fn Crawl.advance(
 // The latest time at which `count` more visits will have gone to requests, if pages wait until
 // then.
 pub fn Crawl.time_after_requested(self, count: Int, now: Int, budget: Budget) -> Int {
-  @pacer.time_after(@crawler.frontier.turns_before_request(count), now, budget)
+  claim result == now + @credit_to_requested(count, now + tick).ceil_div(spendable(budget)) * tick
+
+  gone = @crawler.frontier.since_fair()
+  last = min(gone, request_turns) + count - 1
+  @pacer.time_after(last / request_turns * fair_every + last % request_turns - gone, now, budget)
 }
 
 pub fn Crawl.visits_since(self, time: Int) -> Int { @log.count(visit => visit.at > time) }

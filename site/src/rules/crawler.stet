@@ -4,6 +4,7 @@ import ./clock
 import ./frontier { Frontier }
 import ./index { Index }
 import ./requests { Requests, no_requests }
+import ./rota { request_turns }
 import ./web { Fetched, Reply }
 
 // With every habit off, it goes round all of its addresses in order.
@@ -75,9 +76,10 @@ pub type Crawler {
 }
   // No search entry is ever cut off from further visits by the exclusion of a family.
   claim every _, entry in @index.entries { @frontier.protects(entry.address) }
+  claim every _, address in @forwarded { @frontier.protects(address) }
 
 pub fn Crawler.new(sitemap: [Text], take searches: List<F64>) -> Crawler {
-  claim result.index.entries.is_empty()
+  claim result.index.entries.is_empty() and result.forwarded.is_empty()
   claim every known in result.frontier.known { known.last_visit is none }
 
   var frontier = Frontier()
@@ -94,8 +96,9 @@ pub fn Crawler.new(sitemap: [Text], take searches: List<F64>) -> Crawler {
 }
 
 // The address that a request for this page is served at.
-pub fn Crawler.address_for(self, page: Size) -> Str {
-  if @forwarded.get(page) is some(address) { address } else { @index.entries[page].address }
+pub fn Crawler.address_for(self, page: Size) -> Str? {
+  if @forwarded.get(page) is some(address) { return address }
+  (try @index.entries.get(page)).address
 }
 
 // Picks the address to visit now. It's none only if no address is open.
@@ -105,9 +108,21 @@ pub fn Crawler.choose(
   habits: Habits,
   requests: Requests = no_requests,
 ) -> Choice? {
-  claim identical(@index, old @index)
+  claim identical(@index, old @index) and identical(@forwarded, old @forwarded)
   claim @frontier.took_turn(old @frontier, result?.id, habits.excludes_families)
   claim @frontier.stamped(old @frontier, result?.id, now)
+
+  // While any page waits, two turns in each round of five go to the first in line, and no others.
+  claim if requests.next() is some(first) and @index.entries.has(first.page) {
+    result is some(choice)
+      and @frontier.since_fair() == (old @frontier.since_fair() + 1) % 5
+      and (choice.reason == :requested) == (old @frontier.since_fair() < 2)
+      and if choice.reason == :requested {
+        @frontier.known[choice.id].address == @address_for(first.page)
+      }
+  }
+
+  claim if requests.open.is_empty() { result?.reason != :requested }
 
   favorite = @favorite(now, habits, requests)
   is_asked = not requests.open.is_empty()
@@ -118,8 +133,8 @@ pub fn Crawler.choose(
 }
 
 fn Crawler.favorite(self, now: Int, habits: Habits, requests: Requests) -> Choice? {
-  if @frontier.is_request_turn() and requests.next() is some(wait) {
-    return Choice { id: try @frontier.id_of(@address_for(wait.page)), reason: :requested }
+  if @frontier.since_fair() < request_turns and requests.next() is some(wait) {
+    return Choice { id: try @frontier.id_of(try @address_for(wait.page)), reason: :requested }
   }
 
   if @leads.first() is some(id) { return Choice { id, reason: :redirected } }
@@ -163,16 +178,38 @@ pub fn Crawler.record(
   requests: Requests = no_requests,
   is_requested: Bool = false,
 ) -> Finding {
+  require 0 <= id < @frontier.known.size
   claim @frontier.builds_on(old @frontier)
   claim @index.took_in(old @index, reply, now)
   claim if reply is :redirect(target) { @frontier.protects(target) }
+
+  // A page is asked for at the same address as before, until that has been fetched.
+  spec visited = old @frontier.known[id].address
+  claim every page: Size {
+    identical(@forwarded.get(page), old @forwarded.get(page)) or match reply {
+      :found(fetched) => page == fetched.page and not @forwarded.has(page)
+      :redirect(target) => old @address_for(page) == visited and @forwarded.get(page) == target
+      :missing => false
+    }
+  }
+
+  claim every waiting: Size {
+    if reply is :redirect(target)
+        and requests.is_waiting(waiting)
+        and old @address_for(waiting) == visited {
+      any page, address in @forwarded { address == target and old @address_for(page) == visited }
+    }
+  }
 
   match reply {
     :found(fetched) => @record_page(id, fetched, now)
     :redirect(address) => {
       // A redirect points at a page's own address, so a lead is never excluded.
       lead = @frontier.add_home(address)
-      if @waiting_at(id, requests) is some(page) { @forwarded[page] = address }
+      if @waiting_at(@frontier.known[id].address, requests) is some(page) {
+        @forwarded[page] = address
+      }
+
       if not is_requested and not @leads.has(lead) { @leads.push(lead) }
       :redirect
     }
@@ -180,11 +217,23 @@ pub fn Crawler.record(
   }
 }
 
-// The waiting page that would be asked for at the address with this id.
-fn Crawler.waiting_at(self, id: Int, requests: Requests) -> Size? {
+// The waiting page that would be asked for at this address.
+fn Crawler.waiting_at(self, visited: Str, requests: Requests) -> Size? {
+  claim if result is some(page) {
+    @address_for(page) == visited
+  } else {
+    every page: Size {
+      not requests.is_waiting(page) or @address_for(page) != visited
+    }
+  }
+
   for _, request in requests.open {
-    for wait in request.waiting {
-      if @address_for(wait.page) == @frontier.known[id].address { return wait.page }
+    invariant every scope, other in requests.open {
+      _rest.has(scope) or every wait in other.waiting { @address_for(wait.page) != visited }
+    }
+
+    if request.waiting.first_where(wait => @address_for(wait.page) == visited) is some(wait) {
+      return wait.page
     }
   }
 
@@ -194,6 +243,12 @@ fn Crawler.waiting_at(self, id: Int, requests: Requests) -> Size? {
 fn Crawler.record_page(edit self, id: Int, fetched: Fetched, now: Int) -> Finding {
   claim @frontier.builds_on(old @frontier)
   claim @index.stored(old @index, fetched, now)
+  claim every page: Size {
+    identical(
+      @forwarded.get(page),
+      if page == fetched.page { none } else { old @forwarded.get(page) },
+    )
+  }
 
   for link in fetched.links { @frontier.add_link(link) }
   home = @frontier.add_home(fetched.home)

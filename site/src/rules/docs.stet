@@ -81,7 +81,18 @@ fn Docs.next_spelling(self, section: Section) -> Spelling {
 
 // Where the page is now.
 pub fn Docs.home(self, page: Size) -> Str {
+  claim page < @pages.size and result == @homes()[page]
+
   @routes.address(page, @folders[Int(@pages[page].section)])
+}
+
+pub spec fn Docs.homes(self) -> [Text?] { homes_of(@pages, @routes, @folders) }
+
+spec fn homes_of(pages: [Page], routes: Routes, folders: [Spelling]) -> [Text?] {
+  claim result.size == pages.size
+
+  range_list(0, pages.size)
+    .map(page => routes.spelled(page, try folders.get(Int(pages[page].section))))
 }
 
 pub fn Docs.revision(self, page: Size) -> Revision { Revision(@revisions[page]) }
@@ -100,6 +111,10 @@ pub fn Docs.sitemap(self) -> List<Text> {
 pub fn Docs.fetch(self, address: Str) -> Reply {
   claim (result is :missing) == (@routes.page_at(address) is none)
   claim if result is :redirect(target) { @routes.page_at(target) == @routes.page_at(address) }
+  claim if result is :redirect(target) and @routes.page_at(address) is some(page) {
+    target == @homes()[page] and target != address
+  }
+
   claim if result is :found(fetched) {
     @routes.page_at(address) == fetched.page
       and @routes.page_at(fetched.home) == fetched.page
@@ -160,6 +175,7 @@ fn Docs.widget_links(self, page: Size, address: Str) -> List<Text> {
 // Makes the everyday edits that are due by `now`. Each page is edited at random, at its own rate.
 pub fn Docs.drift(edit self, now: Int) {
   claim identical(@routes, old @routes) and identical(@pages, old @pages)
+  claim identical(@homes(), old @homes())
 
   total = @rate_totals.last() else return
   while @next_edit < F64(now) {

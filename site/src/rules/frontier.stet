@@ -38,9 +38,7 @@ pub fn Frontier.id_of(self, address: Str) -> Size? { @ids.get(address) }
 
 pub fn Frontier.longest_wait(self, id: Int) -> Int { @rota.longest_wait(id) }
 
-pub fn Frontier.is_request_turn(self) -> Bool { @rota.is_request_turn() }
-
-pub fn Frontier.turns_before_request(self, count: Int) -> Int { @rota.turns_before_request(count) }
+pub fn Frontier.since_fair(self) -> Int { @rota.since_fair() }
 
 // Whether the address may be visited, by a crawler that does or doesn't exclude endless families.
 pub fn Frontier.is_open(self, id: Int, excludes: Bool) -> Bool {
@@ -99,6 +97,7 @@ pub spec fn Frontier.stamped(self, before: Frontier, chosen: Int?, now: Int) -> 
 // The frontier has only learned things, and nobody's turn has been put off.
 pub spec fn Frontier.builds_on(self, before: Frontier) -> Bool {
   @remembers(before)
+    and @since_fair() == before.since_fair()
     and (every id in 0..before.known.size { @longest_wait(id) == before.longest_wait(id) })
     and every id, known in @known { known.last_visit == before.known.get(id)?.last_visit }
 }
@@ -184,6 +183,11 @@ pub fn Frontier.take_turn(
   claim @took_turn(old self, result?.id, excludes)
   claim @stamped(old self, result?.id, now)
   claim if result is some(turn) { not turn.is_favorite or turn.id == favorite }
+  claim if favorite is some(id) and 0 <= id < @known.size and old @is_open(id, excludes) {
+    result?.is_favorite == (old @since_fair() < 4)
+  }
+
+  claim if keeps_round and result is not none { @since_fair() == (old @since_fair() + 1) % 5 }
 
   turn = try @rota.take_turn(
     favorite,

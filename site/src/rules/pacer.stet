@@ -44,6 +44,9 @@ pub spec fn Pacer.shortfall(self, now: Int) -> Int {
 // The latest time at which `others` visits and then one more will have been made, on this budget.
 // The tick at `now` has been run.
 pub fn Pacer.time_after(self, others: Int, now: Int, budget: Budget) -> Int {
+  claim result
+    == now + (others * visit_cost + @shortfall(now + tick)).ceil_div(spendable(budget)) * tick
+
   refused = max(@next_allowed - now - tick, 0).ceil_div(tick)
   credit = others * visit_cost + max(visit_cost - @credit, 1 + refused * allowed_per_hour)
   now + credit.ceil_div(spendable(budget)) * tick

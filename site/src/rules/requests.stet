@@ -47,6 +47,35 @@ pub fn Requests.is_waiting(self, page: Size) -> Bool {
   @open.any((_, request) => request.waits_on(page))
 }
 
+// Some page is waiting at this place in line, or ahead of it.
+pub spec fn Requests.reach(self, last: Wait) -> Bool {
+  any _, request in @open {
+    any wait in request.waiting { wait <= last }
+  }
+}
+
+pub spec fn Requests.has_ahead(self, page: Size, last: Wait) -> Bool {
+  any _, request in @open { request.has_ahead(page, last) }
+}
+
+pub spec fn Request.has_ahead(self, page: Size, last: Wait) -> Bool {
+  any wait in @waiting { wait.page == page and wait <= last }
+}
+
+// Each waiting page is one of the site's `count`, and has an entry that gives its address.
+pub spec fn Requests.are_listed(self, index: Index, count: Int) -> Bool {
+  every _, request in @open {
+    every wait in request.waiting { wait.page < count and index.entries.has(wait.page) }
+  }
+}
+
+// No request is new, and none waits on anything new.
+pub spec fn Requests.are_within(self, before: Requests) -> Bool {
+  every scope, request in @open {
+    before.open.get(scope) is some(was) and every wait in request.waiting { was.waiting.has(wait) }
+  }
+}
+
 // The first in line.
 pub fn Requests.next(self) -> Wait? {
   claim (result is none) == @open.is_empty()
@@ -76,6 +105,13 @@ pub fn Requests.ask(edit self, scope: Scope, pages: [Page], now: Int) {
     and every id: Size {
       request.waits_on(id) == (id < pages.size and scope.covers(id, pages[id]))
     }
+
+  // Its order in line gives away nothing about a page but its searches, which the crawler knows.
+  claim every wait in @open[scope].waiting {
+    wait.page < pages.size
+      and (wait.is_in_bulk, wait.rank)
+        == if scope is :page(_) { (false, old @asked) } else { (true, -pages[wait.page].searches) }
+  }
 
   is_in_bulk = scope is not :page(_)
   var waiting = List<Wait>()

@@ -32,18 +32,17 @@ pub fn Rota.longest_wait(self, id: Int) -> Int {
 
 fn Rota.place_of(self, id: Int) -> Size { @line.find(id) else 0 }
 
-pub fn Rota.is_request_turn(self) -> Bool { @favorites_left >= fair_every - request_turns }
+// How far the round of five has got. The turns at which it's under `request_turns` are for
+// requests.
+pub fn Rota.since_fair(self) -> Int {
+  claim 0 <= result < fair_every
 
-// How many turns come before the last of the next `count` that are kept for requests.
-pub fn Rota.turns_before_request(self, count: Int) -> Int {
-  gone = fair_every - 1 - @favorites_left
-  last = min(gone, request_turns) + count - 1
-  last / request_turns * fair_every + last % request_turns - gone
+  fair_every - 1 - @favorites_left
 }
 
 // Adds the next id at the back, where it delays nobody.
 pub fn Rota.join(edit self) {
-  claim @size() == old @size() + 1
+  claim @size() == old @size() + 1 and @since_fair() == old @since_fair()
   claim every id in 0..old @size() { @longest_wait(id) == old @longest_wait(id) }
 
   @line.push(@line.size)
@@ -60,6 +59,13 @@ pub fn Rota.take_turn(
   claim @size() == old @size()
   claim if result is some(turn) { 0 <= turn.id < @size() and is_open(turn.id) }
   claim if result is some(turn) { not turn.is_favorite or turn.id == favorite }
+
+  // A favorite that's open gets any turn but the fifth.
+  claim if favorite is some(id) and 0 <= id < @size() and is_open(id) {
+    result?.is_favorite == (old @since_fair() < 4)
+  }
+
+  claim if keeps_round and result is not none { @since_fair() == (old @since_fair() + 1) % 5 }
 
   // Each open id either gets this turn or comes closer to its own.
   claim every id in 0..@size() {

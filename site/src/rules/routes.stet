@@ -37,3 +37,8 @@ pub fn Routes.address(self, page: Size, spelling: Spelling) -> Str {
 
   @addresses[page * spellings + spelling]
 }
+
+// The same, for claims, which can't count on a call that might panic.
+pub spec fn Routes.spelled(self, page: Int, spelling: Spelling) -> Text? {
+  @addresses.get(page * spellings + spelling)
+}

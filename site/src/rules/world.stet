@@ -4,6 +4,7 @@ import ./catalog { Section }
 import ./clock { day, hour, tick }
 import ./crawl { Crawl }
 import ./crawler { Habit, Habits, no_habits }
+import ./deadline
 import ./docs { Docs, Release }
 import ./freshness
 import ./history { Deed, History, Sample }
@@ -41,6 +42,11 @@ pub type World {
   claim every method except [set_budget] { @budget == old @budget }
   claim every method except [set_habits] { @habits == old @habits }
   claim @requests.agree_with(@docs.pages, @ours.crawler.index, @now)
+  claim @requests.are_listed(@ours.crawler.index, @docs.pages.size)
+  // Only another request or a move can put one off.
+  claim every method except [ask, move] {
+    deadline.keeps_time(self, old self, spendable(old @budget))
+  }
   // A page that has been fetched stays fetched, and stays in its section.
   claim every method {
     identical(@docs.pages, old @docs.pages)
@@ -180,6 +186,16 @@ fn World.step(edit self) {
     old @now,
     @now,
   )
+  proof deadline.a_tick_keeps_time(
+    old @ours,
+    @ours,
+    old @requests,
+    @requests,
+    fetch?.page,
+    @docs.homes(),
+    @now,
+    spendable(@budget),
+  )
   _ = @rival.advance(@docs, @now, @budget, no_habits)
   if @now % hour == 0 { @history.add_sample(@sample()) }
 }
@@ -254,10 +270,13 @@ pub fn World.set_habits(edit self, habits: Habits) {
 }
 
 pub fn World.ask(edit self, scope: Scope) {
+  require every id in 0..@docs.pages.size { @ours.crawler.index.entries.has(id) }
   claim @requests.open.get(scope)?.asked_at == @now
     and @requests.differ_only_in(scope, old @requests)
 
   @requests.ask(scope, @docs.pages, @now)
+  prove every wait in @requests.open[scope].waiting { @ours.crawler.index.entries.has(wait.page) }
+  prove @requests.are_listed(@ours.crawler.index, @docs.pages.size)
   match scope {
     :page(_) => {}
     :section(section) => @history.add_event(@now, :recrawl(section))
@@ -269,6 +288,7 @@ pub fn World.cancel(edit self, scope: Scope) {
   claim not @requests.open.has(scope) and @requests.differ_only_in(scope, old @requests)
 
   @requests.cancel(scope)
+  proof deadline.a_cancel_keeps_time(@ours, old @requests, @requests, @docs.homes(), @now)
 }
 
 // The sample puts a sudden jump on the chart at the moment that it happened.
