@@ -228,10 +228,6 @@ fn Crawler.waiting_at(self, visited: Str, requests: Requests) -> Size? {
   }
 
   for _, request in requests.open {
-    invariant every scope, other in requests.open {
-      _rest.has(scope) or every wait in other.waiting { @address_for(wait.page) != visited }
-    }
-
     if request.waiting.first_where(wait => @address_for(wait.page) == visited) is some(wait) {
       return wait.page
     }

@@ -13,7 +13,13 @@ pub fn done_by(world: World, request: Request) -> Int {
   }
 
   time = world.ours.time_after_requested(visits_needed(world, request), world.now, world.budget)
-  time.ceil_div(minute) * minute
+  prove if request.waiting.max() is some(last) {
+    (time - world.now) * spendable(world.budget) >= tick * credit_to_reach(world, last)
+  }
+
+  rounded = time.ceil_div(minute) * minute
+  prove (rounded - time) * spendable(world.budget) >= 0
+  rounded
 }
 
 // The requested visits that it takes to fetch each page in line, as far as the request's last. That
