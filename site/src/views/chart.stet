@@ -161,7 +161,7 @@ view SharedLabel(plot: Plot, label: labels.Label, events: [history.Event]) {
       placement={above}
       popup_class="covered"
     >
-      <Lines lines={@covered}/>
+      <div role="dialog" aria-label={label.text(events)}><Lines lines={@covered}/></div>
     </floating.Panel>
   }
 }

@@ -386,13 +386,14 @@ test "whatever is done, every label is whole at every width" {
 
 test "a list that's too long for a phone scrolls to its last flag" {
   set_time_limit(120s)
-  tab = open_paused()
+  is_tapped = each(false, true)
+  tab = if is_tapped { open_on_a_phone() } else { open_paused() }
   tab.resize(360, 740)
   for _ in 0..30 { tab.press_in("Exclude endless families", "space") }
 
   // At the top of the page, the chart is halfway down the window.
   tab.focus("Play")
-  tab.hover(css(".label"))
+  if is_tapped { tab.tap(css(".label")) } else { tab.hover(css(".label")) }
   wait(1s)
   expect tab.texts(css(".covered p")) == flag_words(tab) and flag_words(tab).size == 31
 

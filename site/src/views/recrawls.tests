@@ -210,7 +210,8 @@ test "on a phone, a request for each section can be read and canceled" {
   expect not tab.overflows_horizontally(css("html"))
     and not tab.overflows_horizontally(css("#open li"))
   tab.tap(css(".label", text: "v4.4.0 +9"))
-  expect tab.texts(css(".covered p")).size == 10
+  card = tab.bounding_box(css(".covered"))
+  expect tab.texts(css(".covered p")).size == 10 and card.x >= 0.0 and card.x + card.width <= 360.0
   tab.tap(css("#verdict"))
   expect tab.count(css(".covered")) == 0
 
