@@ -127,19 +127,19 @@ pub spec fn Crawl.cost(self, page: Size, homes: [Text?]) -> Int {
   if @crawler.address_for(page) == (homes.get(page) else none) { 1 } else { 2 }
 }
 
-// Between `before` and this, the tick at `now` brought each requested visit nearer by `earned`.
-// Or else it made one, and brought the rest nearer.
+// The tick at `now` lost none of the credit that it `earned`. If it spent any, the round of five
+// moved on by a visit, and if that visit was kept for requests, it `made_headway` with them.
 pub spec fn Crawl.neared_requests(
   self,
   before: Crawl,
-  made_one: Bool,
+  made_headway: Bool,
   now: Int,
   earned: Int,
 ) -> Bool {
   (gone, was) = (@crawler.frontier.since_fair(), before.crawler.frontier.since_fair())
   spent = @pacer.shortfall(now + tick) - before.pacer.shortfall(now) + earned
   gone == was and spent <= 0
-    or gone == (was + 1) % 5 and spent <= visit_cost and (was >= 2 or made_one)
+    or gone == (was + 1) % 5 and spent <= visit_cost and (was >= 2 or made_headway)
 }
 
 // In the tick at `now`, no page came to cost more, and a requested visit made headway with `first`.

@@ -82,7 +82,7 @@ test "a page that isn't listed has no promise" {
 }
 
 // No proof rules out a panic, which would stop the clock, and generated runs are short.
-test "promises are still kept after a year of moves, releases and changes of habit" {
+test "promises are still kept after a year of moves, releases, requests and changes of habit" {
   set_time_limit(120s)
   var world = World(1, topic_count: 1)
   for week in 0..52 {
@@ -90,6 +90,7 @@ test "promises are still kept after a year of moves, releases and changes of hab
     world.move(Section.all[week % Section.all.size])
     _ = world.publish(Release.all[week % Release.all.size])
     world.set_habits(Habits { learns_rates: week % 2 == 0, excludes_families: week % 5 != 0 })
+    world.ask(if week % 4 == 0 { :site } else { :section(Section.all[week % Section.all.size]) })
     run(edit world, 7 * day)
   }
 
