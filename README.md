@@ -44,10 +44,13 @@ The proofs are about the files in site/src/rules. What they say of the world is 
 
 | Rule | What's proved | Where |
 |-|-|-|
-| Visits never exceed the site's allowed rate. | Any two of a crawler's fetches are at least 30 simulated seconds apart, whatever is done to the budget or the habits. Each goes on the crawler's record, at the world's own time, and no method of the world can wipe that record or swap the crawler. A redirect's target costs a visit of its own. The pacer pays for each visit from the budget that it's given, and saves up one at most. | pacer, crawl, world |
-| The crawler knows about a change only after fetching it. | Put your crawler in any two worlds with the same time and settings. At the next tick it asks both for the same address, and unless the replies differ it comes out the same in every part, its guesses included. A reply depends only on its own page and the widgets, and the rate that's learned for a page depends only on whether it had changed, not how often. No part of a crawler's tick can count a page's edits. A new crawler knows only the sitemap and each page's readers. A search entry changes only when its page is fetched, and then to what was fetched. Nothing but the passing of time has any effect on either crawler. | web, index, docs, crawl, world |
-| Every known page outside an excluded family eventually gets another turn. | At each tick of the world, every address that your crawler hasn't excluded is either fetched or comes nearer to it, at the budget's pace, by a measure that can't reach zero. That holds however many addresses are discovered. A search entry's own address is never excluded, and nor is a redirect's target, which is the page itself. The old crawler keeps to the same pace for those. | rota, frontier, crawler, crawl, world |
+| Visits never exceed the site's allowed rate. | Any two of a crawler's fetches are at least 30 simulated seconds apart, whatever is done to the budget, the habits or the requests. Each goes on the crawler's record, at the world's own time, and no method of the world can wipe that record or swap the crawler. A redirect's target costs a visit of its own. The pacer pays for each visit from the budget that it's given, and saves up one at most. | pacer, crawl, world |
+| The crawler knows about a change only after fetching it. | Put your crawler in any two worlds with the same time, settings and requests. At the next tick it asks both for the same address, and unless the replies differ it comes out the same in every part, its guesses included. A reply depends only on its own page and the widgets, and the rate that's learned for a page depends only on whether it had changed, not how often. No part of a crawler's tick can count a page's edits. A new crawler knows only the sitemap and each page's readers. A search entry changes only when its page is fetched, and then to what was fetched. Nothing but the passing of time has any effect on either crawler, so asking changes no entry, pace or suspicion. A request's order depends on nothing about a page but its searches and its place in the sitemap. | web, index, docs, crawl, requests, world |
+| Every known page outside an excluded family eventually gets another turn. | At each tick of the world, every address that your crawler hasn't excluded is either fetched or comes nearer to it, at the budget's pace, by a measure that can't reach zero. That holds however many addresses are discovered, and however much is asked for. A search entry's own address is never excluded, and nor is a redirect's target, which is the page itself. The old crawler keeps to the same pace for those. | rota, frontier, crawler, crawl, world |
 | The inspector's promise is kept. | Every listed page has a promise. The address that the search has for it is fetched within the promised visits, whatever is done meanwhile, and within the promised days unless the budget is lowered. | promise |
+| A request finishes exactly when each of its pages has been fetched since it was made. | An open request waits on just those of its pages whose entries are no newer than it is, and there's always at least one. Unless it's canceled or replaced, it stays open until there are none. Asking or canceling leaves every other request as it was. | requests, world |
+| A request is done by the time that it showed. | Take the time that's worked out for an open request at any moment. Unless the budget is then lowered, another request is made or a section is moved, the request is no longer open when that time comes. That covers any habits, releases, edits, widgets and cancels. | deadline, crawl, world |
+| While any page waits, two visits in five go to requests. | The visits then go in rounds of five. Whatever the habits, the first two of each are "Requested", and go to the page that's first in line, and the others aren't. No visit is "Requested" while no page waits. | rota, crawler, requests |
 | Addresses that redirect to one page make one search entry. | In either index, no two entries have addresses that lead to the same page, even partway through a move, or after a move back. In yours, that's also proved from the site's replies alone, and no entry leads to a missing page. No entry is ever dropped, and no search lists a page twice. | docs, world, search |
 | Every flag is named or counted by exactly one label, and every label can be read whole. | For any flags and any width, each flag is under exactly one label. That label names the latest release under it, or failing that the latest move, or failing that the latest flag. Each label is given room for all its letters, apart from every other, and inside the chart unless the chart is narrower than that one label. | labels |
 | A setting that was tried keeps its flag. | Adding a flag drops no other, except that a budget's may take the place of an earlier budget's, from the same moment or when it's told that a drag is going on. | history |
@@ -64,13 +67,16 @@ These are only tested:
 
 - That the page moves the world on at the chosen speed, and passes on what the maintainer does.
 - That the pacer is given no more than the chosen budget, that every page gets an entry, and that it's the address that has waited longest that gets the fair turn.
+- That the line has single pages first, oldest first, and then the most searched, and that a requested redirect is followed by a requested visit. That a request's counts and the list of finished ones are right. A slow model checks the order and the counts at every visit.
+- That a request's time is tight, and never gets later but for the three exceptions. For one page it's right to the minute, unless another visit gets there first.
+- That the old crawler takes no requests, and that with none, both crawlers make the visits that they made before there were any.
 - That on day 2 some page needs every visit that it was promised, and that a page that has moved is fetched at its new address within a few visits of its old address's turn.
 - That the learned rates come near the true ones, that each habit helps, and that the new crawler at least halves the old one's outdated share on this site, on the first budget of 30. On a budget of 5 or 10 it doesn't quite.
 - That each widget's family is noticed, and that the error pages, which look like one, are kept.
 - That a search finds the right pages, and that a page comes first in a search for its own title.
 - That each change gets its flag, that a flag stays for two weeks, and that the slider can tell when a drag is going on.
 - That flags share a label only when they're too close, that a label's text, count and list are right, and that the chart is measured and its labels are drawn as they were laid out. Tests in Chromium look at eleven window widths, from 360 to 2560.
-- All that the page shows: the outdated share, the map, the chart, the tables and the promise's words. Page tests compare them with a twin of the simulation.
+- All that the page shows: the outdated share, the map, the chart, the tables, the requests, the toasts and the promise's words. Page tests compare them with a twin of the simulation.
 
 To check it all, run `stet prove --thorough` and `stet test --thorough --scripts`. The page's tests need Chromium.
 
@@ -90,6 +96,6 @@ To check it all, run `stet prove --thorough` and `stet test --thorough --scripts
 
 ## The code
 
-site/src/rules has the simulation, with no vars or views. Start at world.stet, and then read crawl.stet, where a crawler meets the site. simulation.stet has the page's state, and views/ has the screen.
+site/src/rules has the simulation, with no vars or views. Start at world.stet, and then read crawl.stet, where a crawler meets the site. requests.stet has the recrawls, and deadline.stet their times. simulation.stet has the page's state, and views/ has the screen.
 
-The page uses Stet's look, icons, data_table, zoomable, tabs, combobox, dialog, toasts, tooltips (with its hover card for a shared label's list) and shortcuts. It leaves out extra/panes, since the panels restack on a small screen and gain nothing from resizing; tree_view, since the site is one level deep; and menus, since a plain select does for the one list of choices. Stet has no part for charts, so the chart is SVG and the map is a canvas.
+The page uses Stet's look, icons, data_table, zoomable, tabs, combobox, dialog, toasts, tooltips (with its hover card for a shared label's list), floating (for that list after a tap) and shortcuts. It leaves out extra/panes, since the panels restack on a small screen and gain nothing from resizing; tree_view, since the site is one level deep; and menus, since a plain select does for a list of sections, and a popover doesn't open on pointing. The requests are a plain list and not a data_table, since each is a sentence with nothing to sort. Stet has no part for charts, so the chart is SVG and the map is a canvas.
