@@ -11,7 +11,7 @@ It's one page with no server, written in Stet, whose pages are experimental. It 
 
 - **Watch** the share of searches that return something outdated. On the map, each page's area is its share of searches, so the part that's coral or amber is that figure. The other tabs show the old crawler's index, and what yours believes.
 - **Change the site:** publish a release, move a section, or add a widget that breeds addresses. The crawler isn't told.
-- **Tune the crawler:** set its budget, or turn off its habits to see what each is worth.
+- **Tune the crawler:** set its budget, or switch its four habits on and off to see what each is worth.
 - **Ask for a recrawl** of a section or the whole site, or of one page from the inspector.
 - **Look closer:** search, or click a tile, to compare the search's answer with the page's. You can edit that page, and wait for the crawler to find out.
 
@@ -29,6 +29,15 @@ A request is paid for out of the budget, so a needless one takes visits from bus
 - When a requested visit finds a redirect, another requested visit follows it, unless the page has stopped waiting. When any other visit finds one, it's followed as usual.
 - Each open request shows its progress, and a time by which it will be done. A page had changed if the fetch that ended its wait found new text or a new address. The last five finished requests stay listed, newest first, and a canceled or replaced one just goes.
 - That time holds unless you then lower the budget, make another request or move a section. It counts two visits for a page that has moved, which the console can see and the crawler can't. Other visits fetch waiting pages too, so it often comes forward.
+
+### Retiring old addresses
+
+The fourth habit stops your crawler going back to addresses that only redirect. It's off at first and after Start over, and works with any setting of the other three. The old crawler retires nothing.
+
+- While it's on, an address is retired once your crawler has found that it redirects, and has then visited the address that it redirects to. A retired address gets no visits, and those go to other addresses as usual. A line under the switch gives the count.
+- Redirects that were found while it was off count too, and so do those inherited from the old crawler. Turning it off gives the retired addresses their turns again.
+- A section can move back to a folder that it had before. So an address comes out of retirement as soon as the site gives it as a page's own, as a redirect to it does. The same goes for one that's visited while the switch is off, and no longer redirects. The crawler isn't told of the move, so the count falls only as it finds out.
+- An address isn't retired while it's still the one that the search lists for a page, or the one that a request was sent on to. That only holds it up if the page moves again before the redirect is followed, and then only until the page is fetched.
 
 ### The chart's flags
 
@@ -88,8 +97,8 @@ To check it all, run `stet prove --thorough` and `stet test --thorough --scripts
 - At least one visit in five goes to the address that has waited longest. A page that few read can still wait for weeks.
 - A page's turn is a visit to the address that the search has for it. If the page has moved, that finds a redirect, and a later visit fetches it.
 - Addresses that differ only in a query's value are a family. One is excluded once 12 of them have shown a page that lives elsewhere, and none has been a page's own. Neither crawler follows links to more than 400 in a family, which keeps memory bounded.
-- A redirect doesn't count against a family, since real pages redirect too once they've moved. So a family whose section moves early can stay "Under watch", and its old addresses keep getting turns.
-- The inspector's promise holds whatever is done to the habits, even though that makes it longer. Exclusion may be turned off, so the excluded addresses count as ahead in line.
+- A redirect doesn't count against a family, since real pages redirect too once they've moved. So a family whose section moves early can stay "Under watch", and its old addresses keep getting turns unless they're retired.
+- The inspector's promise holds whatever is done to the habits, even though that makes it longer. Exclusion and retirement may be turned off, so the excluded and retired addresses count as ahead in line.
 - A visit counts toward the section that its address leads to, even if it only finds a redirect.
 - Once one page has moved, your crawler suspects the rest of its folder, but changes no entry until it has fetched that page.
 - The old crawler has run for 15 days when the page opens, and yours inherits what it saw.
