@@ -226,6 +226,22 @@ test "if nothing is asked for, both crawlers make the visits that they always ha
   }
 }
 
+// These were taken before any address could be retired. The API reference moves all the way round.
+test "if nothing is retired, both crawlers make the visits that they always have" {
+  var world = World(1, topic_count: 2)
+  steps: List<Step> = [
+    :move(:api), :ask_for_site, :move(:api), :ask_for_section(:api), :move(:api), :cancel(0),
+    :habits(no_habits), :move(:errors), :ask_for_site, :move(:start),
+  ]
+  for step in steps {
+    take_step(edit world, step)
+    run(edit world, 2 * hour)
+  }
+
+  run(edit world, 4 * hour)
+  expect (checksum(world.ours), checksum(world.rival)) == (873332, 35698)
+}
+
 test "the old crawler takes no requests" {
   var world = World(1, topic_count: 2), twin = copy world
   world.ask(:site)
