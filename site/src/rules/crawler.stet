@@ -201,7 +201,7 @@ pub fn Crawler.record(
     }
   }
 
-  match reply {
+  finding: Finding = match reply {
     :found(fetched) => @record_page(id, fetched, now)
     :redirect(address) => {
       // A redirect points at a page's own address, so a lead is never excluded.
@@ -215,6 +215,16 @@ pub fn Crawler.record(
     }
     :missing => :missing
   }
+
+  lead_id = if reply is :redirect(address) { @frontier.id_of(address) } else { none }
+  @frontier.note_visit(id, lead_id, address => is_needed(address, @index, @forwarded))
+  finding
+}
+
+// A page's turn or a request for it may still go to this address, so it can't be retired yet.
+fn is_needed(address: Str, index: Index, forwarded: Map<Size, Text>) -> Bool {
+  index.entries.any((_, entry) => entry.address == address)
+    or forwarded.any((_, other) => other == address)
 }
 
 // The waiting page that would be asked for at this address.

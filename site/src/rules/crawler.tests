@@ -68,3 +68,53 @@ test "when one page has moved, its neighbors are suspected until each has been f
   _ = crawler.record(1, page(1, "/api/b"), hour)
   expect crawler.likely_moved.is_empty()
 }
+
+// It lists one page at /a, and also knows /wiki.
+fn listed_at_a() -> Crawler {
+  var crawler = Crawler(["/a", "/wiki"], [1.0])
+  _ = crawler.record(0, page(0, "/a"), 0)
+  crawler
+}
+
+// Returns the addresses that can be retired after this visit.
+fn visit(edit crawler: Crawler, address: Str, reply: Reply) -> List<Text> {
+  _ = crawler.record(crawler.frontier.id_of(address) else panic("it's unknown"), reply, 0)
+  crawler.frontier.known.filter(known => known.redirect == :spent).map(known => known.address)
+}
+
+test "a redirect is spent once it has been followed, and stays so when it's found again" {
+  var crawler = listed_at_a()
+  expect visit(edit crawler, "/a", :redirect("/b")).is_empty()
+  expect visit(edit crawler, "/wiki", :redirect("/b")).is_empty()
+  expect visit(edit crawler, "/b", page(0, "/b")) == ["/a", "/wiki"]
+  expect visit(edit crawler, "/a", :redirect("/b")) == ["/a", "/wiki"]
+  expect crawler.frontier.spent_count() == 2
+}
+
+test "a redirect to a page that's already listed still has to be followed" {
+  var crawler = listed_at_a()
+  expect visit(edit crawler, "/wiki", :redirect("/a")).is_empty()
+  expect visit(edit crawler, "/a", page(0, "/a")) == ["/wiki"]
+}
+
+test "if a page moves twice running, its listed address is kept until the page is fetched" {
+  var crawler = listed_at_a()
+  for address in ["/a", "/wiki"] { _ = visit(edit crawler, address, :redirect("/b")) }
+  expect visit(edit crawler, "/b", :redirect("/c")) == ["/wiki"]
+  expect visit(edit crawler, "/c", page(0, "/c")) == ["/a", "/wiki", "/b"]
+}
+
+test "an address is no longer spent once a redirect points back at it" {
+  var crawler = listed_at_a()
+  _ = visit(edit crawler, "/a", :redirect("/b"))
+  expect visit(edit crawler, "/b", page(0, "/b")) == ["/a"]
+  expect visit(edit crawler, "/b", :redirect("/a")).is_empty()
+  expect visit(edit crawler, "/a", page(0, "/a")) == ["/b"]
+}
+
+test "an address that shows a page is no longer spent, and nor is that page's own" {
+  var crawler = listed_at_a()
+  for address in ["/a", "/wiki"] { _ = visit(edit crawler, address, :redirect("/b")) }
+  expect visit(edit crawler, "/b", page(0, "/b")) == ["/a", "/wiki"]
+  expect visit(edit crawler, "/wiki", page(0, "/a")).is_empty()
+}

@@ -15,12 +15,26 @@ pub data Family { name: Text, members: Int = 0, duplicates: Int = 0, has_origina
 
 pub fn Family.is_endless(self) -> Bool { @duplicates >= duplicates_to_judge and not @has_original }
 
-pub data Known { address: Text, family: Size?, last_visit: Int? = none, is_duplicate: Bool = false }
+// A redirect is `found` until its target has been visited, and then `followed` for as long as a
+// page still needs the address. After that it's `spent`, and the address can be retired.
+pub type Redirect = found(target: Size) | followed | spent
+
+pub data Known {
+  address: Text,
+  family: Size?,
+  last_visit: Int? = none,
+  is_duplicate: Bool = false,
+  redirect: Redirect? = none,
+}
+
+fn Known.is_pending(self) -> Bool { @redirect is some(:found(_)) | some(:followed) }
 
 pub type Frontier {
   pub readonly known: List<Known>,
   pub readonly families: List<Family>,
   ids: Map<Text, Size>,
+  // The few addresses whose redirects aren't spent yet, so that a visit needn't look at the rest.
+  pending: List<Size>,
   rota: Rota,
 }
   claim @rota.size() == @known.size
@@ -31,7 +45,7 @@ pub type Frontier {
   }
 
 pub fn Frontier.new() -> Frontier {
-  Frontier { known: [], families: [], ids: Map(), rota: Rota() }
+  Frontier { known: [], families: [], ids: Map(), pending: [], rota: Rota() }
 }
 
 pub fn Frontier.id_of(self, address: Str) -> Size? { @ids.get(address) }
@@ -149,12 +163,14 @@ pub fn Frontier.add_link(edit self, address: Str) {
   _ = @add(address)
 }
 
-// Adds an address that the site gave as a page's own, and returns its id.
+// Adds an address that the site gave as a page's own, and returns its id. It may have redirected
+// before, since a section can move back.
 pub fn Frontier.add_home(edit self, address: Str) -> Size {
   claim @builds_on(old self)
   claim @protects(address)
 
   id = @add(address)
+  @known[id].redirect = none
   if @known[id].family is some(family) { @families[family].has_original = true }
   id
 }
@@ -167,6 +183,27 @@ pub fn Frontier.mark_duplicate(edit self, id: Int) {
   @known[id].is_duplicate = true
   if @known[id].family is some(family) { @families[family].duplicates += 1 }
 }
+
+// Notes a visit to `id`, which was redirected to `target` or wasn't redirected. That also follows
+// each redirect that pointed at `id`.
+pub fn Frontier.note_visit(edit self, id: Int, target: Size?, is_needed: fn(Str) -> Bool) {
+  if target is not some(lead) {
+    @known[id].redirect = none
+  } else if @known[id].redirect is none | some(:found(_)) {
+    @known[id].redirect = :found(lead)
+    if not @pending.has(Size(id)) { @pending.push(Size(id)) }
+  }
+
+  for other in @pending {
+    edit known = @known[other]
+    if known.redirect is some(:found(to)) and to == id { known.redirect = :followed }
+    if known.redirect == :followed and not is_needed(known.address) { known.redirect = :spent }
+  }
+
+  @pending.retain(other => @known[other].is_pending())
+}
+
+pub fn Frontier.spent_count(self) -> Int { @known.count(known => known.redirect == :spent) }
 
 pub fn Frontier.first_unvisited(self, excludes: Bool) -> Size? {
   @known.find_where(known => known.last_visit is none and is_open_among(known, @families, excludes))
