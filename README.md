@@ -95,7 +95,7 @@ To check it all, run `stet prove --thorough` and `stet test --thorough --scripts
 - A fetched page gives a lasting id and its canonical address, as many real sites' pages do. That's how one entry follows a page through a move.
 - The site allows 120 visits an hour. The budget runs from 5 to 150, and is never zero, since then no page would get another turn. The old crawler is a what-if, so its visits don't count against yours.
 - At least one visit in five goes to the address that has waited longest. A page that few read can still wait for weeks.
-- A page's turn is a visit to the address that the search has for it. If the page has moved, that finds a redirect, and a later visit fetches it.
+- A page's turn is a visit to the address that the search has for it. If the page has moved, that finds a redirect, and a later visit fetches it. If the redirect had already been found when the inspector made its promise, the old address may be retired first, and then the fetch at the new one is the promised turn.
 - Addresses that differ only in a query's value are a family. One is excluded once 12 of them have shown a page that lives elsewhere, and none has been a page's own. Neither crawler follows links to more than 400 in a family, which keeps memory bounded.
 - A redirect doesn't count against a family, since real pages redirect too once they've moved. So a family whose section moves early can stay "Under watch", and its old addresses keep getting turns unless they're retired.
 - The inspector's promise holds whatever is done to the habits, even though that makes it longer. Exclusion and retirement may be turned off, so the excluded and retired addresses count as ahead in line.

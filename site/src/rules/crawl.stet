@@ -200,10 +200,10 @@ pub fn Crawl.advance(
     @crawler.index.took_in(old @crawler.index, reply, now)
   }
 
-  // Each address that isn't excluded is either fetched, or comes nearer to it by all that the tick
-  // has earned.
+  // Each address that isn't excluded or retired is either fetched, or comes nearer to it by all
+  // that the tick has earned.
   claim every id, known in old @crawler.frontier.known {
-    if old @crawler.frontier.is_open(id, habits.excludes_families) {
+    if old @crawler.frontier.is_open(id, habits) {
       Docs.fetch(address: known.address) called
         or @credit_to_turn(id, now + tick) <= old @credit_to_turn(id, now) - spendable(budget)
     }

@@ -12,12 +12,14 @@ pub data Habits {
   learns_rates: Bool = true,
   weighs_readers: Bool = true,
   excludes_families: Bool = true,
+  retires_addresses: Bool = false,
 }
 
 pub table Habit     | label: Str {
   learns_rates      | "Learn change rates"
   weighs_readers    | "Weigh by readers"
   excludes_families | "Exclude endless families"
+  retires_addresses | "Retire old addresses"
 }
 
 pub fn Habits.has(self, habit: Habit) -> Bool {
@@ -25,6 +27,7 @@ pub fn Habits.has(self, habit: Habit) -> Bool {
     :learns_rates => @learns_rates
     :weighs_readers => @weighs_readers
     :excludes_families => @excludes_families
+    :retires_addresses => @retires_addresses
   }
 }
 
@@ -32,6 +35,7 @@ pub const no_habits = Habits {
   learns_rates: false,
   weighs_readers: false,
   excludes_families: false,
+  retires_addresses: false,
 }
 
 // At most one turn in this many goes to an address just because it has never been tried.
@@ -109,7 +113,7 @@ pub fn Crawler.choose(
   requests: Requests = no_requests,
 ) -> Choice? {
   claim identical(@index, old @index) and identical(@forwarded, old @forwarded)
-  claim @frontier.took_turn(old @frontier, result?.id, habits.excludes_families)
+  claim @frontier.took_turn(old @frontier, result?.id, habits)
   claim @frontier.stamped(old @frontier, result?.id, now)
 
   // While any page waits, two turns in each round of five go to the first in line, and no others.
@@ -126,7 +130,7 @@ pub fn Crawler.choose(
 
   favorite = @favorite(now, habits, requests)
   is_asked = not requests.open.is_empty()
-  turn = try @frontier.take_turn(favorite?.id, habits.excludes_families, now, keeps_round: is_asked)
+  turn = try @frontier.take_turn(favorite?.id, habits, now, keeps_round: is_asked)
   @turns += 1
   @leads.retain(id => id != turn.id)
   if turn.is_favorite { favorite } else { Choice { id: turn.id, reason: :waited_longest } }
@@ -147,7 +151,7 @@ fn Crawler.favorite(self, now: Int, habits: Habits, requests: Requests) -> Choic
 
   if not habits.learns_rates and not habits.weighs_readers { return none }
   if @turns % explore_every == 0
-      and @frontier.first_unvisited(habits.excludes_families) is some(id)
+      and @frontier.first_unvisited(habits) is some(id)
       and not @forwarded.any((_, address) => address == @frontier.known[id].address) {
     return Choice { id, reason: :untried }
   }

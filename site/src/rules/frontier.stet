@@ -1,5 +1,6 @@
 // The addresses that a crawler knows, the families that they fall into, and the rota among them.
 // An address is never forgotten, and its id is its place in the list.
+import ./crawler { Habits }
 import ./rota { Rota, Turn }
 import ./web
 
@@ -54,18 +55,19 @@ pub fn Frontier.longest_wait(self, id: Int) -> Int { @rota.longest_wait(id) }
 
 pub fn Frontier.since_fair(self) -> Int { @rota.since_fair() }
 
-// Whether the address may be visited, by a crawler that does or doesn't exclude endless families.
-pub fn Frontier.is_open(self, id: Int, excludes: Bool) -> Bool {
+// Whether the address may be visited by a crawler with these habits.
+pub fn Frontier.is_open(self, id: Int, habits: Habits) -> Bool {
   require 0 <= id < @known.size
   claim never panics
 
-  is_open_among(@known[id], @families, excludes)
+  is_open_among(@known[id], @families, habits)
 }
 
 // The rota's claims only cover a question that never panics, whatever lists it's asked of. So this
 // and `take_turn` use `get`, though in a Frontier it can't miss.
-fn is_open_among(known: Known, families: [Family], excludes: Bool) -> Bool {
-  not (excludes
+fn is_open_among(known: Known, families: [Family], habits: Habits) -> Bool {
+  if habits.retires_addresses and known.redirect == :spent { return false }
+  not (habits.excludes_families
     and known.family is some(index)
     and families.get(index) is some(family)
     and family.is_endless())
@@ -77,19 +79,21 @@ pub spec fn Frontier.protects(self, address: Str) -> Bool {
     and if @known[id].family is some(family) { @families[family].has_original }
 }
 
-pub proof fn protected_is_open(frontier: Frontier, address: Str) {
+pub proof fn protected_is_open(frontier: Frontier, address: Str, habits: Habits) {
   require frontier.protects(address)
   claim frontier.id_of(address) is some(id)
     and frontier.known[id].address == address
-    and frontier.is_open(id, true)
+    and (frontier.is_open(id, habits)
+      or habits.retires_addresses and frontier.known[id].redirect == :spent)
 }
 
-// An address is only ever closed because its family has been judged endless.
-pub proof fn only_families_are_closed(frontier: Frontier, id: Size, excludes: Bool) {
-  require id < frontier.known.size and not frontier.is_open(id, excludes)
-  claim excludes
-    and frontier.known[id].family is some(family)
-    and frontier.families[family].duplicates >= 12
+// An address is only ever closed because it's retired, or its family has been judged endless.
+pub proof fn closed_for_a_reason(frontier: Frontier, id: Size, habits: Habits) {
+  require id < frontier.known.size and not frontier.is_open(id, habits)
+  claim habits.retires_addresses and frontier.known[id].redirect == :spent
+    or habits.excludes_families
+      and frontier.known[id].family is some(family)
+      and frontier.families[family].duplicates >= 12
 }
 
 // Every address that was known still is, and has kept its protection.
@@ -117,11 +121,11 @@ pub spec fn Frontier.builds_on(self, before: Frontier) -> Bool {
 }
 
 // The turn went to `chosen`, which was open, and each other open address came closer to its own.
-pub spec fn Frontier.took_turn(self, before: Frontier, chosen: Int?, excludes: Bool) -> Bool {
+pub spec fn Frontier.took_turn(self, before: Frontier, chosen: Int?, habits: Habits) -> Bool {
   @remembers(before)
-    and (if chosen is some(id) { 0 <= id < before.known.size and before.is_open(id, excludes) })
+    and (if chosen is some(id) { 0 <= id < before.known.size and before.is_open(id, habits) })
     and every id in 0..before.known.size {
-      if before.is_open(id, excludes) {
+      if before.is_open(id, habits) {
         chosen is some(other) and (other == id or @longest_wait(id) < before.longest_wait(id))
       }
     }
@@ -205,22 +209,22 @@ pub fn Frontier.note_visit(edit self, id: Int, target: Size?, is_needed: fn(Str)
 
 pub fn Frontier.spent_count(self) -> Int { @known.count(known => known.redirect == :spent) }
 
-pub fn Frontier.first_unvisited(self, excludes: Bool) -> Size? {
-  @known.find_where(known => known.last_visit is none and is_open_among(known, @families, excludes))
+pub fn Frontier.first_unvisited(self, habits: Habits) -> Size? {
+  @known.find_where(known => known.last_visit is none and is_open_among(known, @families, habits))
 }
 
 pub fn Frontier.take_turn(
   edit self,
   favorite: Int?,
-  excludes: Bool,
+  habits: Habits,
   now: Int,
   keeps_round: Bool = false,
 ) -> Turn? {
   claim never panics
-  claim @took_turn(old self, result?.id, excludes)
+  claim @took_turn(old self, result?.id, habits)
   claim @stamped(old self, result?.id, now)
   claim if result is some(turn) { not turn.is_favorite or turn.id == favorite }
-  claim if favorite is some(id) and 0 <= id < @known.size and old @is_open(id, excludes) {
+  claim if favorite is some(id) and 0 <= id < @known.size and old @is_open(id, habits) {
     result?.is_favorite == (old @since_fair() < 4)
   }
 
@@ -228,7 +232,7 @@ pub fn Frontier.take_turn(
 
   turn = try @rota.take_turn(
     favorite,
-    id => @known.get(id) is some(known) and is_open_among(known, @families, excludes),
+    id => @known.get(id) is some(known) and is_open_among(known, @families, habits),
     keeps_round: keeps_round,
   )
   @known[turn.id].last_visit = now

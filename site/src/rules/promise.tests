@@ -13,6 +13,13 @@ fn expect_kept(edit world: World, meddle: fn(edit World)) -> Int {
     owed[entry.address] = for_page(world, page) else panic("a listed page has a promise")
   }
 
+  // If a listed address has just redirected, it may be retired before it has another turn.
+  var leaving = Map<Size, Size>()
+  for page, entry in world.ours.crawler.index.entries {
+    id = world.ours.crawler.frontier.id_of(entry.address) else panic("a listed address is known")
+    if world.ours.crawler.frontier.known[id].redirect is not none { leaving[page] = id }
+  }
+
   expect owed.size == world.docs.pages.size
   last_day = owed.values().map(promise => promise.days).max() else 0
   while not owed.is_empty() and world.now - start < last_day * 86400 {
@@ -20,9 +27,18 @@ fn expect_kept(edit world: World, meddle: fn(edit World)) -> Int {
     world.advance(1)
     address = world.ours.fetched_at(world.now) else continue
     visits += 1
-    promise = owed.swap_remove(address) else continue
-    expect visits <= promise.visits and world.now - start <= promise.days * 86400
-    least_spare = min(least_spare, promise.visits - visits)
+    var served: List<Text> = [address]
+    for page, id in leaving {
+      known = world.ours.crawler.frontier.known[id]
+      if not world.habits.retires_addresses or known.redirect != :spent { continue }
+      expect world.ours.crawler.index.entries[page].fetched_at > start
+      served.push(known.address)
+    }
+
+    for promise in served.filter_map(other => owed.swap_remove(other)) {
+      expect visits <= promise.visits and world.now - start <= promise.days * 86400
+      least_spare = min(least_spare, promise.visits - visits)
+    }
   }
 
   expect owed.is_empty()
@@ -62,6 +78,18 @@ test "a promise is kept whatever is done, short of lowering the budget" (
   })
 }
 
+test "a promise that's made while a redirect is being followed is kept at the new address" {
+  var world = World(1, topic_count: 1)
+  world.set_habits(Habits { retires_addresses: true })
+  world.move(:api)
+  while world.ours.log.last() is not some(visit) or visit.at <= 0 or visit.finding != :redirect {
+    world.advance(1)
+  }
+
+  expect world.ours.fetched_at(world.now) is some(address) and address.starts_with("/api/")
+  _ = expect_kept(edit world, (edit _) => {})
+}
+
 test "a page that has moved is fetched at its new address within three visits of its turn" {
   var world = World(1, topic_count: 1)
   for section in Section.all { world.move(section) }
@@ -89,7 +117,12 @@ test "promises are still kept after a year of moves, releases, requests and chan
     world.add_widget()
     world.move(Section.all[week % Section.all.size])
     _ = world.publish(Release.all[week % Release.all.size])
-    world.set_habits(Habits { learns_rates: week % 2 == 0, excludes_families: week % 5 != 0 })
+    world.set_habits(Habits {
+      learns_rates: week % 2 == 0,
+      excludes_families: week % 5 != 0,
+      retires_addresses: week % 7 < 4,
+    })
+
     world.ask(if week % 4 == 0 { :site } else { :section(Section.all[week % Section.all.size]) })
     run(edit world, 7 * day)
   }

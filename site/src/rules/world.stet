@@ -167,7 +167,7 @@ fn World.step(edit self) {
 
   // An address whose family is still under watch gets its turns too, for as long as it's open.
   claim every id in 0..old @ours.crawler.frontier.known.size {
-    if old @ours.crawler.frontier.is_open(id, @habits.excludes_families) {
+    if old @ours.crawler.frontier.is_open(id, @habits) {
       @ours.kept_pace(old @ours, id, old @now, @now, spendable(@budget))
     }
   }

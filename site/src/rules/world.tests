@@ -166,7 +166,7 @@ test "advancing by several ticks is just that many steps" {
 }
 
 fn switches(habits: Habits) -> List<Bool> {
-  [habits.learns_rates, habits.weighs_readers, habits.excludes_families]
+  [habits.learns_rates, habits.weighs_readers, habits.excludes_families, habits.retires_addresses]
 }
 
 test "each flip keeps its flag, and so does each budget that any time was spent on" (
