@@ -25,3 +25,4 @@ h3 label { font: inherit }
 .habit { display: flex; align-items: center; justify-content: space-between; gap: 0.75rem; font-weight: 600 }
 .habit small { display: block; font-weight: 400 }
 .habit input { flex: none }
+#retired { color: var(--ours); font-variant-numeric: tabular-nums }

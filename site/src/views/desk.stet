@@ -147,7 +147,20 @@ view HabitSwitches(habits: Habits) {
         excludes_families: value,
       })}
     />
-    <p class="note">"With all three off, it behaves like the old crawler."</p>
+    <Switch
+      label={Habit.retires_addresses.label}
+      hint="Stop going back to addresses that redirect."
+      is_on={habits.retires_addresses}
+      on.switch={simulation.set_habits(Habits {
+        ..simulation.world.habits,
+        retires_addresses: value,
+      })}
+    />
+    if habits.retires_addresses {
+      count = simulation.world.ours.crawler.frontier.spent_count()
+      <p class="note" id="retired">"{count.with_noun("address", "addresses")} retired"</p>
+    }
+    <p class="note">"With all four off, it behaves like the old crawler."</p>
   </div>
 }
 

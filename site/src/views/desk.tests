@@ -70,7 +70,7 @@ test "each switch turns off its own habit" {
   expect_score(tab, twin)
 }
 
-test "with all three habits off, it's level with the old crawler" {
+test "with all four habits off, it's level with the old crawler" {
   tab = open_paused()
   for label in ["Learn change rates", "Weigh by readers", "Exclude endless families"] {
     tab.click(label)

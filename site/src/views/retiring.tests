@@ -1,0 +1,119 @@
+// The ticket's cases for retiring old addresses.
+import test_tabs { BrowserTab, css, role, wait }
+import ../helpers { open_paused, text_of }
+import ../rules/catalog { Section }
+
+with test_tabs
+
+const switch = "Retire old addresses"
+const other_switches = ["Learn change rates", "Weigh by readers", "Exclude endless families"]
+
+fn skip_days(tab: BrowserTab, count: Int) {
+  for _ in 0..count { tab.click("Skip a day") }
+}
+
+fn move(tab: BrowserTab, section: Section) {
+  tab.type("Move a section", section.name)
+  tab.click("Move {section.folders[0]} to {section.folders[1]}")
+}
+
+// How many of the last day's 720 visits found a redirect, by the counts in the table's filter.
+fn redirects(tab: BrowserTab) -> Int {
+  tab.click(role(:tab, "Visits"))
+  tab.click("Filter by Found")
+  counts = Map.of(tab.texts(css("[aria-label=Records] label:has([type=checkbox])")), line => {
+    at = line.bytes.find_where(byte => byte.is_digit()) else line.size
+    (Text(line[..at].trim()), line[at..].to_int() else 0)
+  })
+
+  tab.press("escape")
+  expect counts.values().sum() == 720 and counts.has("No change")
+  counts.get("Redirect") else 0
+}
+
+fn flips(tab: BrowserTab, words: Str) -> Int { tab.count(css(".flag[aria-label='{words}']")) }
+
+test "it's off at first, and the first day goes as it always has" {
+  set_time_limit(120s)
+  tab = open_paused()
+  expect not tab.is_checked(switch) and tab.count(css("#retired")) == 0
+  expect tab.is_visible("Stop going back to addresses that redirect.")
+  expect tab.is_visible("With all four off, it behaves like the old crawler.")
+  skip_days(tab, 1)
+  expect text_of(tab, "#our-share, #rival-share") == "10.4% | 29.8%"
+  expect redirects(tab) == 9
+}
+
+test "turning it on retires the redirects that were inherited, and has a flag" {
+  set_time_limit(120s)
+  tab = open_paused()
+  tab.click(switch)
+  expect text_of(tab, "#retired") == "120 addresses retired"
+  skip_days(tab, 1)
+  expect text_of(tab, "#retired") == "120 addresses retired" and redirects(tab) == 0
+  expect text_of(tab, "#rival-share") == "29.8%"
+  expect flips(tab, "Turned on Retire old addresses · Day 1, 00:00") == 1
+}
+
+test "a moved section's old addresses are retired, and its pages are listed at their new ones" {
+  set_time_limit(120s)
+  tab = open_paused()
+  tab.click(switch)
+  move(tab, :api)
+  skip_days(tab, 14)
+  expect text_of(tab, "#retired") == "681 addresses retired" and redirects(tab) == 0
+  tab.click(role(:tab, "Pages"))
+  expect tab.is_visible("1–25 of 2,408")
+  tab.type("Search", "/reference/")
+  wait(1s)
+  expect tab.is_visible("1–25 of 561")
+}
+
+test "redirects that were found while it was off count too" {
+  set_time_limit(120s)
+  tab = open_paused()
+  move(tab, :api)
+  skip_days(tab, 14)
+  expect redirects(tab) == 144
+  tab.click(switch)
+  skip_days(tab, 1)
+  expect text_of(tab, "#retired") == "681 addresses retired" and redirects(tab) == 0
+}
+
+test "four weeks after every section has moved, no page has gone ten days without a fetch" {
+  set_time_limit(120s)
+  tab = open_paused()
+  tab.click(switch)
+  for section in Section.all { move(tab, section) }
+  skip_days(tab, 28)
+  expect text_of(tab, "#retired") == "2,528 addresses retired" and redirects(tab) == 0
+  tab.click(role(:tab, "Pages"))
+  for _ in 0..2 { tab.click(role(:button, "Since fetched")) }
+  expect text_of(tab, "tbody tr:first-child td:last-child").strip_suffix(" days")?.to_int()
+    is some(2..=9)
+}
+
+test "turning it off gives the retired addresses their turns again, and has a flag too" {
+  set_time_limit(120s)
+  tab = open_paused()
+  tab.click(switch)
+  skip_days(tab, 3)
+  tab.click(switch)
+  skip_days(tab, 1)
+  expect tab.count(css("#retired")) == 0 and redirects(tab) > 0
+  expect flips(tab, "Turned on Retire old addresses · Day 1, 00:00") == 1
+  expect flips(tab, "Turned off Retire old addresses · Day 4, 00:00") == 1
+}
+
+test "it works with the other three off, and Start over turns it off and them on" {
+  set_time_limit(120s)
+  tab = open_paused()
+  tab.click(switch)
+  for label in other_switches { tab.click(label) }
+  skip_days(tab, 1)
+  expect text_of(tab, "#retired") == "120 addresses retired" and redirects(tab) == 0
+  tab.click("Start over")
+  tab.click("Back to day 1")
+  expect not tab.is_checked(switch) and tab.count(css("#retired")) == 0
+  for label in other_switches { expect tab.is_checked(label) }
+}
