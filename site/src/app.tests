@@ -133,6 +133,7 @@ test "the guide opens and closes by its buttons" {
   tab.click("How it works")
   expect tab.is_visible("Things to try")
   expect tab.has_text(role(:dialog), "a needless request takes visits from busier pages")
+  expect tab.has_text(role(:dialog), "once the crawler has found its redirect and followed it")
   tab.click("Close")
   expect not tab.is_visible("Things to try")
 }

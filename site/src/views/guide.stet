@@ -32,6 +32,12 @@ pub view Guide() {
       "A request is done by the time that it shows, unless you then lower the budget, make another request or move a section. "
       "You can cancel it, and asking again starts it afresh."
     </p>
+    <h3>"Retiring old addresses"</h3>
+    <p>
+      "When a section moves, its old addresses only redirect, but they still take their turns. "
+      "Turn on Retire old addresses, and each gets no more visits once the crawler has found its redirect and followed it, even if that was earlier. "
+      "If a page moves back, its address returns when the crawler finds that out. Turn the switch off, and they all do."
+    </p>
     <h3>"What always holds"</h3>
     <ul>
       <li>"Visits are at least {crawl_delay} seconds apart, whatever the budget."</li>
