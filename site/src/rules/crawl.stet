@@ -74,7 +74,7 @@ pub spec fn Crawl.is_at(self, now: Int) -> Bool {
 }
 
 // Nothing has been forgotten: no visit on the record, no address and no search entry. Any new visit
-// was made after `from`, and by `to`.
+// was made after `from`, and by `to`, and any new redirect was found by one of those.
 pub spec fn Crawl.carries_on(self, before: Crawl, from: Int, to: Int) -> Bool {
   (times, earlier) = (@visit_times(), before.visit_times())
   times.size >= earlier.size
@@ -83,6 +83,11 @@ pub spec fn Crawl.carries_on(self, before: Crawl, from: Int, to: Int) -> Bool {
     })
     and (every id in 0..@crawler.frontier.known.size {
       @last_visit(id) == before.last_visit(id) or @has_visited(id, from)
+    })
+    and (every id, known in @crawler.frontier.known {
+      known.redirect is none
+        or before.crawler.frontier.redirect_of(id) is not none
+        or @has_visited(id, from)
     })
     and @crawler.frontier.remembers(before.crawler.frontier)
     and every page, _ in before.crawler.index.entries { @crawler.index.entries.has(page) }
@@ -105,12 +110,31 @@ pub spec fn Crawl.kept_pace(
         <= tick * before.credit_to_turn(id, from + tick) - (to - from) * per_hour
 }
 
-// That's so of each address that can't be excluded, which covers every search entry's.
-pub spec fn Crawl.kept_turns(self, before: Crawl, from: Int, to: Int, per_hour: Int) -> Bool {
+// That's so of each address that can't be excluded, which covers every search entry's. If the
+// crawler `may_retire`, it needn't be so of one that was already known to redirect.
+pub spec fn Crawl.kept_turns(
+  self,
+  before: Crawl,
+  from: Int,
+  to: Int,
+  per_hour: Int,
+  may_retire: Bool,
+) -> Bool {
   @carries_on(before, from, to) and every id, known in before.crawler.frontier.known {
-    if before.crawler.frontier.protects(known.address) {
+    if before.crawler.frontier.protects(known.address)
+        and (known.redirect is none or not may_retire) {
       @kept_pace(before, id, from, to, per_hour)
     }
+  }
+}
+
+// Even so, a search entry's address keeps that pace until its page has been fetched.
+pub spec fn Crawl.kept_listed(self, before: Crawl, from: Int, to: Int, per_hour: Int) -> Bool {
+  every page, was in before.crawler.index.entries {
+    @crawler.index.entries.get(page) is some(entry)
+      and before.crawler.frontier.id_of(was.address) is some(id)
+      and (from < entry.fetched_at <= to
+        or identical(entry, was) and @kept_pace(before, id, from, to, per_hour))
   }
 }
 
@@ -198,6 +222,17 @@ pub fn Crawl.advance(
   claim if Docs.fetch never called { identical(@crawler.index, old @crawler.index) }
   claim every Docs.fetch(_, _) returned reply {
     @crawler.index.took_in(old @crawler.index, reply, now)
+  }
+
+  // No visit goes to an address while it's retired.
+  claim every Docs.fetch(_, address) returned _ {
+    not (habits.retires_addresses and old @crawler.frontier.is_spent(address))
+  }
+
+  // What's known of redirects comes from the replies alone.
+  claim if Docs.fetch never called { @crawler.frontier.kept_redirects(old @crawler.frontier) }
+  claim every Docs.fetch(_, address) returned reply {
+    @crawler.frontier.id_of(address) is some(id) and @crawler.tracked(old @crawler, id, reply)
   }
 
   // Each address that isn't excluded or retired is either fetched, or comes nearer to it by all

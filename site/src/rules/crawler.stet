@@ -81,6 +81,9 @@ pub type Crawler {
   // No search entry is ever cut off from further visits by the exclusion of a family.
   claim every _, entry in @index.entries { @frontier.protects(entry.address) }
   claim every _, address in @forwarded { @frontier.protects(address) }
+  // Nor is an address ever retired while a page's turn or a request may go to it.
+  claim every _, entry in @index.entries { not @frontier.is_spent(entry.address) }
+  claim every _, address in @forwarded { not @frontier.is_spent(address) }
 
 pub fn Crawler.new(sitemap: [Text], take searches: List<F64>) -> Crawler {
   claim result.index.entries.is_empty() and result.forwarded.is_empty()
@@ -115,6 +118,7 @@ pub fn Crawler.choose(
   claim identical(@index, old @index) and identical(@forwarded, old @forwarded)
   claim @frontier.took_turn(old @frontier, result?.id, habits)
   claim @frontier.stamped(old @frontier, result?.id, now)
+  claim @frontier.kept_redirects(old @frontier)
 
   // While any page waits, two turns in each round of five go to the first in line, and no others.
   claim if requests.next() is some(first) and @index.entries.has(first.page) {
@@ -173,6 +177,35 @@ fn Crawler.most_promising(self, now: Int, habits: Habits) -> Size? {
   best
 }
 
+spec fn Crawler.asks_at(self, address: Str) -> Bool {
+  any page: Size {
+    @index.entries.get(page)?.address == address or @forwarded.get(page) == address
+  }
+}
+
+// How the reply to a visit changes what's known of each address's redirect.
+pub spec fn Crawler.tracked(self, before: Crawler, visited: Int, reply: Reply) -> Bool {
+  every id, known in @frontier.known {
+    was = before.frontier.redirect_of(id)
+    is_home = reply == :redirect(known.address)
+      or reply is :found(fetched) and fetched.home == known.address
+    is_followed = was == :followed
+      or was == :spent
+      or id != visited and was is some(:found(lead)) and lead == visited
+    if id == visited and is_home and reply is :redirect(_) {
+      true  // The site never redirects an address to itself.
+    } else if is_home or id == visited and reply is not :redirect(_) {
+      known.redirect is none
+    } else if is_followed {
+      known.redirect == if @asks_at(known.address) { :followed } else { :spent }
+    } else if id == visited and reply is :redirect(target) {
+      known.redirect is some(:found(lead)) and @frontier.id_of(target) == lead
+    } else {
+      known.redirect == was
+    }
+  }
+}
+
 // Takes in the site's reply for the address with this id.
 pub fn Crawler.record(
   edit self,
@@ -186,6 +219,7 @@ pub fn Crawler.record(
   claim @frontier.builds_on(old @frontier)
   claim @index.took_in(old @index, reply, now)
   claim if reply is :redirect(target) { @frontier.protects(target) }
+  claim @tracked(old self, id, reply)
 
   // A page is asked for at the same address as before, until that has been fetched.
   spec visited = old @frontier.known[id].address
@@ -252,6 +286,7 @@ fn Crawler.waiting_at(self, visited: Str, requests: Requests) -> Size? {
 
 fn Crawler.record_page(edit self, id: Int, fetched: Fetched, now: Int) -> Finding {
   claim @frontier.builds_on(old @frontier)
+  claim @frontier.cleared_redirect(old @frontier, fetched.home)
   claim @index.stored(old @index, fetched, now)
   claim every page: Size {
     identical(

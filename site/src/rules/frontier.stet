@@ -44,6 +44,8 @@ pub type Frontier {
   claim every known in @known {
     if known.family is some(family) { family < @families.size }
   }
+  claim every id in @pending { id < @known.size }
+  claim every id, known in @known { not known.is_pending() or @pending.has(id) }
 
 pub fn Frontier.new() -> Frontier {
   Frontier { known: [], families: [], ids: Map(), pending: [], rota: Rota() }
@@ -85,6 +87,23 @@ pub proof fn protected_is_open(frontier: Frontier, address: Str, habits: Habits)
     and frontier.known[id].address == address
     and (frontier.is_open(id, habits)
       or habits.retires_addresses and frontier.known[id].redirect == :spent)
+}
+
+pub spec fn Frontier.redirect_of(self, id: Int) -> Redirect? { @known.get(id)?.redirect }
+
+pub spec fn Frontier.is_spent(self, address: Str) -> Bool {
+  @ids.get(address) is some(id) and @known[id].redirect == :spent
+}
+
+pub spec fn Frontier.kept_redirects(self, before: Frontier) -> Bool {
+  every id, known in @known { known.redirect == before.redirect_of(id) }
+}
+
+// What's known of each address's redirect is as it was, except that `home` has none.
+pub spec fn Frontier.cleared_redirect(self, before: Frontier, home: Str) -> Bool {
+  every id, known in @known {
+    known.redirect == if home == known.address { none } else { before.redirect_of(id) }
+  }
 }
 
 // An address is only ever closed because it's retired, or its family has been judged endless.
@@ -133,7 +152,7 @@ pub spec fn Frontier.took_turn(self, before: Frontier, chosen: Int?, habits: Hab
 
 // Returns the address's id, whether or not it's new.
 pub fn Frontier.add(edit self, address: Str) -> Size {
-  claim @builds_on(old self)
+  claim @builds_on(old self) and @kept_redirects(old self)
   claim @id_of(address) == result
 
   if @ids.get(address) is some(id) { return id }
@@ -157,7 +176,7 @@ fn enroll(edit families: List<Family>, name: Str) -> Size {
 }
 
 pub fn Frontier.add_link(edit self, address: Str) {
-  claim @builds_on(old self)
+  claim @builds_on(old self) and @kept_redirects(old self)
 
   if web.family_name(address) is some(name)
       and @families.any(family => family.name == name and family.members >= largest_family) {
@@ -170,7 +189,7 @@ pub fn Frontier.add_link(edit self, address: Str) {
 // Adds an address that the site gave as a page's own, and returns its id. It may have redirected
 // before, since a section can move back.
 pub fn Frontier.add_home(edit self, address: Str) -> Size {
-  claim @builds_on(old self)
+  claim @builds_on(old self) and @cleared_redirect(old self, address)
   claim @protects(address)
 
   id = @add(address)
@@ -181,7 +200,7 @@ pub fn Frontier.add_home(edit self, address: Str) -> Size {
 
 // Notes that the address showed a page that lives elsewhere. Each address counts once.
 pub fn Frontier.mark_duplicate(edit self, id: Int) {
-  claim @builds_on(old self)
+  claim @builds_on(old self) and @kept_redirects(old self)
 
   if @known[id].is_duplicate { return }
   @known[id].is_duplicate = true
@@ -191,6 +210,13 @@ pub fn Frontier.mark_duplicate(edit self, id: Int) {
 // Notes a visit to `id`, which was redirected to `target` or wasn't redirected. That also follows
 // each redirect that pointed at `id`.
 pub fn Frontier.note_visit(edit self, id: Int, target: Size?, is_needed: fn(Str) -> Bool) {
+  claim @builds_on(old self) and @known.size == old @known.size
+  claim every other, known in @known {
+    was = old @known[other].redirect
+    latest = if other == id { seen_again(was, target) } else { was }
+    known.redirect == moved_on(latest, id, is_needed(known.address))
+  }
+
   if target is not some(lead) {
     @known[id].redirect = none
   } else if @known[id].redirect is none | some(:found(_)) {
@@ -198,13 +224,32 @@ pub fn Frontier.note_visit(edit self, id: Int, target: Size?, is_needed: fn(Str)
     if not @pending.has(Size(id)) { @pending.push(Size(id)) }
   }
 
-  for other in @pending {
+  spec noted = @known
+  for i, other in @pending {
+    invariant @known.size == noted.size and every at, was in noted {
+      moved = moved_on(was.redirect, id, is_needed(was.address))
+      identical(
+        @known[at],
+        if @pending[..i].has(at) { Known { ..was, redirect: moved } } else { was },
+      )
+    }
+
     edit known = @known[other]
     if known.redirect is some(:found(to)) and to == id { known.redirect = :followed }
     if known.redirect == :followed and not is_needed(known.address) { known.redirect = :spent }
   }
 
   @pending.retain(other => @known[other].is_pending())
+}
+
+spec fn seen_again(was: Redirect?, target: Size?) -> Redirect? {
+  lead = try target
+  if was == :followed or was == :spent { was } else { :found(lead) }
+}
+
+spec fn moved_on(was: Redirect?, visited: Int, is_needed: Bool) -> Redirect? {
+  is_followed = was == :followed or was is some(:found(target)) and target == visited
+  if not is_followed { was } else if is_needed { :followed } else { :spent }
 }
 
 pub fn Frontier.spent_count(self) -> Int { @known.count(known => known.redirect == :spent) }
@@ -222,7 +267,7 @@ pub fn Frontier.take_turn(
 ) -> Turn? {
   claim never panics
   claim @took_turn(old self, result?.id, habits)
-  claim @stamped(old self, result?.id, now)
+  claim @stamped(old self, result?.id, now) and @kept_redirects(old self)
   claim if result is some(turn) { not turn.is_favorite or turn.id == favorite }
   claim if favorite is some(id) and 0 <= id < @known.size and old @is_open(id, habits) {
     result?.is_favorite == (old @since_fair() < 4)

@@ -16,15 +16,20 @@ pub fn for_page(world: World, page: Size) -> Promise? {
 }
 
 // Whatever is done to the world, the turn has come by the time that the visits have been made. It
-// has also come once the days have passed, unless the budget was lowered meanwhile.
-pub proof fn is_kept(before: World, after: World, page: Size, per_hour: Int) {
-  require per_hour > 0, after.follows(before, per_hour)
+// has also come once the days have passed, unless the budget was lowered meanwhile. An address that
+// was already known to redirect may be retired first, but only once its page has been fetched.
+pub proof fn is_kept(before: World, after: World, page: Size, per_hour: Int, may_retire: Bool) {
+  require per_hour > 0, after.follows(before, per_hour, may_retire)
   claim if for_page(before, page) returns some(promise) {
     address = before.ours.crawler.index.entries[page].address
     visits = after.ours.visit_times().size - before.ours.visit_times().size
     is_due = visits >= promise.visits
       or per_hour >= spendable(before.budget) and after.now - before.now >= promise.days * day
-    if is_due {
+    is_fetched_instead = may_retire
+      and before.ours.crawler.frontier.id_of(address) is some(id)
+      and before.ours.crawler.frontier.redirect_of(id) is not none
+      and before.now < after.ours.crawler.index.entries[page].fetched_at <= after.now
+    if is_due and not is_fetched_instead {
       any known in after.ours.crawler.frontier.known {
         known.address == address
           and known.last_visit is some(time)

@@ -31,7 +31,9 @@ pub type World {
   claim @ours.agrees_with(@docs.routes) and @rival.agrees_with(@docs.routes)
   claim @ours.is_at(@now) and @rival.is_at(@now)
   // Nothing swaps a crawler for another, wipes its record of visits or puts off a page's turn.
-  claim every method { @follows(old self, spendable(old @budget)) }
+  claim every method {
+    @follows(old self, spendable(old @budget), old @habits.retires_addresses)
+  }
   // Every fetch is on one of those records.
   claim every method { Docs.fetch.calls.size <= @visit_count() - old @visit_count() }
   // Only the passing of time has any effect on a crawler.
@@ -58,17 +60,27 @@ pub type World {
   }
 
 // Time has only run forward since `before`, and both crawlers have carried on from where they were,
-// at a pace of at least `per_hour` visits.
-pub spec fn World.follows(self, before: World, per_hour: Int) -> Bool {
+// at a pace of at least `per_hour` visits. `may_retire` says that ours had that habit at some time.
+pub spec fn World.follows(self, before: World, per_hour: Int, may_retire: Bool) -> Bool {
   @now >= before.now
-    and @ours.kept_turns(before.ours, before.now, @now, per_hour)
-    and @rival.kept_turns(before.rival, before.now, @now, per_hour)
+    and @ours.kept_turns(before.ours, before.now, @now, per_hour, may_retire)
+    and @ours.kept_listed(before.ours, before.now, @now, per_hour)
+    and @rival.kept_turns(before.rival, before.now, @now, per_hour, false)
 }
 
 // So what's claimed of each call is true of any run of calls, at the slowest pace among them.
-pub proof fn runs_join(first: World, second: World, third: World, earlier: Int, later: Int) {
-  require second.follows(first, earlier), third.follows(second, later)
-  claim third.follows(first, min(earlier, later))
+pub proof fn runs_join(
+  first: World,
+  second: World,
+  third: World,
+  earlier: Int,
+  later: Int,
+  retired_earlier: Bool,
+  retired_later: Bool,
+) {
+  require second.follows(first, earlier, retired_earlier),
+    third.follows(second, later, retired_later)
+  claim third.follows(first, min(earlier, later), retired_earlier or retired_later)
 }
 
 spec fn World.visit_count(self) -> Int { @ours.visit_times().size + @rival.visit_times().size }
@@ -169,6 +181,13 @@ fn World.step(edit self) {
   claim every id in 0..old @ours.crawler.frontier.known.size {
     if old @ours.crawler.frontier.is_open(id, @habits) {
       @ours.kept_pace(old @ours, id, old @now, @now, spendable(@budget))
+    }
+  }
+
+  // A retired address gets no visit.
+  claim every id, known in old @ours.crawler.frontier.known {
+    if @habits.retires_addresses and known.redirect == :spent {
+      @ours.crawler.frontier.known[id].last_visit == known.last_visit
     }
   }
 
