@@ -55,8 +55,9 @@ The proofs are about the files in site/src/rules. What they say of the world is 
 |-|-|-|
 | Visits never exceed the site's allowed rate. | Any two of a crawler's fetches are at least 30 simulated seconds apart, whatever is done to the budget, the habits or the requests. Each goes on the crawler's record, at the world's own time, and no method of the world can wipe that record or swap the crawler. A redirect's target costs a visit of its own. The pacer pays for each visit from the budget that it's given, and saves up one at most. | pacer, crawl, world |
 | The crawler knows about a change only after fetching it. | Put your crawler in any two worlds with the same time, settings and requests. At the next tick it asks both for the same address, and unless the replies differ it comes out the same in every part, its guesses included. A reply depends only on its own page and the widgets, and the rate that's learned for a page depends only on whether it had changed, not how often. No part of a crawler's tick can count a page's edits. A new crawler knows only the sitemap and each page's readers. A search entry changes only when its page is fetched, and then to what was fetched. Nothing but the passing of time has any effect on either crawler, so asking changes no entry, pace or suspicion. A request's order depends on nothing about a page but its searches and its place in the sitemap. | web, index, docs, crawl, requests, world |
-| Every known page outside an excluded family eventually gets another turn. | At each tick of the world, every address that your crawler hasn't excluded is either fetched or comes nearer to it, at the budget's pace, by a measure that can't reach zero. That holds however many addresses are discovered, and however much is asked for. A search entry's own address is never excluded, and nor is a redirect's target, which is the page itself. The old crawler keeps to the same pace for those. | rota, frontier, crawler, crawl, world |
-| The inspector's promise is kept. | Every listed page has a promise. The address that the search has for it is fetched within the promised visits, whatever is done meanwhile, and within the promised days unless the budget is lowered. | promise |
+| Every known page outside an excluded family eventually gets another turn. | At each tick of the world, every address that your crawler hasn't excluded or retired is either fetched or comes nearer to it, at the budget's pace, by a measure that can't reach zero. That holds however many addresses are discovered, and however much is asked for. A search entry's own address is never excluded or retired. A redirect's target, which is the page itself, is never excluded, and can only be retired after it has been visited and has redirected too. The old crawler keeps to the same pace for those. | rota, frontier, crawler, crawl, world |
+| The inspector's promise is kept. | Every listed page has a promise. The address that the search has for it is fetched within the promised visits, whatever is done meanwhile, and within the promised days unless the budget is lowered. If that address was already known to redirect, and retiring is on at some time meanwhile, the page may instead be fetched by another address in that time. | promise |
+| No visit goes to an address while it's retired. | That holds whatever the other habits and the requests. Whether or not the switch is on, an address becomes fit to retire exactly when a visit to it has found a redirect, a later one has gone to the target, and neither the search nor a request still has it as a page's address. It stops being so exactly when a reply gives it as a page's own, or a visit to it finds no redirect. With the switch off, only exclusion keeps any address from its turns. | frontier, crawler, crawl, world |
 | A request finishes exactly when each of its pages has been fetched since it was made. | An open request waits on just those of its pages whose entries are no newer than it is, and there's always at least one. Unless it's canceled or replaced, it stays open until there are none. Asking or canceling leaves every other request as it was. | requests, world |
 | A request is done by the time that it showed. | Take the time that's worked out for an open request at any moment. Unless the budget is then lowered, another request is made or a section is moved, the request is no longer open when that time comes. That covers any habits, releases, edits, widgets and cancels. | deadline, crawl, world |
 | While any page waits, two visits in five go to requests. | The visits then go in rounds of five. Whatever the habits, the first two of each are "Requested", and go to the page that's first in line, and the others aren't. No visit is "Requested" while no page waits. | rota, crawler, requests |
@@ -79,8 +80,10 @@ These are only tested:
 - That the line has single pages first, oldest first, and then the most searched, and that a requested redirect is followed by a requested visit. That a request's counts and the list of finished ones are right. A slow model checks the order and the counts at every visit.
 - That a request's time is tight, and never gets later but for the three exceptions. For one page it's right to the minute, unless another visit gets there first.
 - That the old crawler takes no requests, and that with none, both crawlers make the visits that they made before there were any.
+- That if nothing is ever retired, both crawlers make the visits that they made before anything could be, and that the switch makes no difference to the old one's.
+- That the count of retired addresses is right, that the old crawler's redirects are inherited, and that a section that moves back to a retired folder is found there. A slow model checks the retired addresses and their count at every visit.
 - That on day 2 some page needs every visit that it was promised, and that a page that has moved is fetched at its new address within a few visits of its old address's turn.
-- That the learned rates come near the true ones, that each habit helps, and that the new crawler at least halves the old one's outdated share on this site, on the first budget of 30. On a budget of 5 or 10 it doesn't quite.
+- That the learned rates come near the true ones, that each of the first three habits lowers the outdated share, that retiring ends the visits to redirects after a move, and that the new crawler at least halves the old one's outdated share on this site, on the first budget of 30. On a budget of 5 or 10 it doesn't quite.
 - That each widget's family is noticed, and that the error pages, which look like one, are kept.
 - That a search finds the right pages, and that a page comes first in a search for its own title.
 - That each change gets its flag, that a flag stays for two weeks, and that the slider can tell when a drag is going on.
@@ -105,6 +108,6 @@ To check it all, run `stet prove --thorough` and `stet test --thorough --scripts
 
 ## The code
 
-site/src/rules has the simulation, with no vars or views. Start at world.stet, and then read crawl.stet, where a crawler meets the site. requests.stet has the recrawls, and deadline.stet their times. simulation.stet has the page's state, and views/ has the screen.
+site/src/rules has the simulation, with no vars or views. Start at world.stet, and then read crawl.stet, where a crawler meets the site. frontier.stet knows which addresses are excluded or retired, requests.stet has the recrawls, and deadline.stet their times. simulation.stet has the page's state, and views/ has the screen.
 
 The page uses Stet's look, icons, data_table, zoomable, tabs, combobox, dialog, toasts, tooltips (with its hover card for a shared label's list), floating (for that list after a tap) and shortcuts. It leaves out extra/panes, since the panels restack on a small screen and gain nothing from resizing; tree_view, since the site is one level deep; and menus, since a plain select does for a list of sections, and a popover doesn't open on pointing. The requests are a plain list and not a data_table, since each is a sentence with nothing to sort. Stet has no part for charts, so the chart is SVG and the map is a canvas.

@@ -55,6 +55,7 @@ fn Model.watch(edit self, edit world: World, ticks: Int) {
     retired = @retired(world)
     spent = world.ours.crawler.frontier.known.filter(known => known.redirect == :spent)
     expect spent.map(known => known.address).sorted() == retired
+    expect world.ours.crawler.frontier.spent_count() == retired.size
   }
 }
 
