@@ -49,46 +49,41 @@ The fourth habit stops your crawler going back to addresses that only redirect. 
 
 ## The rules, and what's proved
 
-The proofs are about the files in site/src/rules. What they say of the world is claimed of each of its methods, including any that's added later.
+The proofs are about the simulation, in site/src/rules, and each rule ends with the files that have its claims. Those about the crawlers and the requests hold for all that the maintainer can do, including any action that's added to the simulated world later.
 
-| Rule | What's proved | Where |
-|-|-|-|
-| Visits never exceed the site's allowed rate. | Any two of a crawler's fetches are at least 30 simulated seconds apart, whatever is done to the budget, the habits or the requests. Each goes on the crawler's record, at the world's own time, and no method of the world can wipe that record or swap the crawler. A redirect's target costs a visit of its own. The pacer pays for each visit from the budget that it's given, and saves up one at most. | pacer, crawl, world |
-| The crawler knows about a change only after fetching it. | Put your crawler in any two worlds with the same time, settings and requests. At the next tick it asks both for the same address, and unless the replies differ it comes out the same in every part, its guesses included. A reply depends only on its own page and the widgets, and the rate that's learned for a page depends only on whether it had changed, not how often. No part of a crawler's tick can count a page's edits. A new crawler knows only the sitemap and each page's readers. A search entry changes only when its page is fetched, and then to what was fetched. Nothing but the passing of time has any effect on either crawler, so asking changes no entry, pace or suspicion. A request's order depends on nothing about a page but its searches and its place in the sitemap. | web, index, docs, crawl, requests, world |
-| Every known page outside an excluded family eventually gets another turn. | At each tick of the world, every address that your crawler hasn't excluded or retired is either fetched or comes nearer to it, at the budget's pace, by a measure that can't reach zero. That holds however many addresses are discovered, and however much is asked for. A search entry's own address is never excluded or retired. A redirect's target, which is the page itself, is never excluded, and can only be retired after it has been visited and has redirected too. The old crawler keeps to the same pace for those. | rota, frontier, crawler, crawl, world |
-| The inspector's promise is kept. | Every listed page has a promise. The address that the search has for it is fetched within the promised visits, whatever is done meanwhile, and within the promised days unless the budget is lowered. If that address was already known to redirect, and retiring is on at some time meanwhile, the page may instead be fetched by another address in that time. | promise |
-| No visit goes to an address while it's retired. | That holds whatever the other habits and the requests. Whether or not the switch is on, an address becomes fit to retire exactly when a visit to it has found a redirect, a later one has gone to the target, and neither the search nor a request still has it as a page's address. It stops being so exactly when a reply gives it as a page's own, or a visit to it finds no redirect. With the switch off, only exclusion keeps any address from its turns. | frontier, crawler, crawl, world |
-| A request finishes exactly when each of its pages has been fetched since it was made. | An open request waits on just those of its pages whose entries are no newer than it is, and there's always at least one. Unless it's canceled or replaced, it stays open until there are none. Asking or canceling leaves every other request as it was. | requests, world |
-| A request is done by the time that it showed. | Take the time that's worked out for an open request at any moment. Unless the budget is then lowered, another request is made or a section is moved, the request is no longer open when that time comes. That covers any habits, releases, edits, widgets and cancels. | deadline, crawl, world |
-| While any page waits, two visits in five go to requests. | The visits then go in rounds of five. Whatever the habits, the first two of each are "Requested", and go to the page that's first in line, and the others aren't. No visit is "Requested" while no page waits. | rota, crawler, requests |
-| Addresses that redirect to one page make one search entry. | In either index, no two entries have addresses that lead to the same page, even partway through a move, or after a move back. In yours, that's also proved from the site's replies alone, and no entry leads to a missing page. No entry is ever dropped, and no search lists a page twice. | docs, world, search |
-| Every flag is named or counted by exactly one label, and every label can be read whole. | For any flags and any width, each flag is under exactly one label. That label names the latest release under it, or failing that the latest move, or failing that the latest flag. Each label is given room for all its letters, apart from every other, and inside the chart unless the chart is narrower than that one label. | labels |
-| A setting that was tried keeps its flag. | Adding a flag drops no other, except that a budget's may take the place of an earlier budget's, from the same moment or when it's told that a drag is going on. | history |
+- **Visits never exceed the site's allowed rate.** Each crawler's visits are at least 30 simulated seconds apart, whatever is done to the budget, the habits or the requests. Following a redirect is a visit of its own. That a crawler spends the budget that you chose, no more and no less, is only tested. (pacer, crawl, world)
+- **The crawler knows about a change only after fetching it.** Given the same settings and requests, two sites that give your crawler the same replies leave it exactly the same, down to its guesses and its next visit. A reply tells of one page only, and the crawler learns whether that page has changed, not how often. A search entry changes only when its page is fetched, and then to what was fetched. A new crawler knows only the sitemap and each page's readers. A request tells it which pages you asked for, and nothing of what has changed. (web, index, docs, crawl, requests, world)
+- **Every known page outside an excluded family eventually gets another turn.** Each address that your crawler hasn't excluded or retired is visited in the end, however many more are discovered or asked for. The address that the search lists for a page is never excluded or retired. One that a redirect points to is never excluded, and isn't retired unless it's found to redirect too. The old crawler gives those two kinds their turns as well. That the right families are excluded is only tested. (rota, frontier, crawler, crawl, world)
+- **The inspector's promise is kept.** Every listed page has one. Its listed address is visited within the promised visits, and within the promised days unless the budget is lowered. If that address was already known to redirect, it may be retired first, and then the page is fetched by another address in that time. For a page that has moved, the promised visit may find only a redirect. That the page is then fetched within a few more visits is only tested. (promise)
+- **No visit goes to an address while it's retired.** That holds whatever the other habits and the requests. With the switch on, an address is retired exactly when its redirect has been found and followed, and neither the search nor a request still uses it. It comes back exactly when the site gives it as a page's own, or a visit made with the switch off finds no redirect. With the switch off, only exclusion keeps an address from its turns. The count, and that the old crawler's redirects are inherited, are only tested. (frontier, crawler, crawl, world)
+- **A request finishes exactly when each of its pages has been fetched since it was made,** unless it's canceled or replaced. Asking or canceling leaves every other request as it was. That a request covers the right pages is only tested, and so are its counts and the list of finished ones. (requests, world)
+- **A request is done by the time that it showed,** unless you then lower the budget, make another request or move a section. That the time isn't needlessly late, and never slips for any other reason, is only tested. (deadline, crawl, world)
+- **While any page waits, two visits in five go to requests.** Whatever the habits, those two go to the page that's first in line. No visit is "Requested" while no page waits. The order of the line is only tested, and so is that a requested visit follows a requested redirect. (rota, crawler, requests)
+- **Addresses that redirect to one page make one search entry.** Neither crawler has two entries that lead to the same page, even partway through a move, or after a move back. None of yours leads to a missing page. No entry is ever dropped, and no search lists a page twice. That every page gets an entry, and that a search finds the right pages, are only tested. (docs, world, search)
+- **Every flag is named or counted by exactly one label, and every label can be read whole.** For any flags and any width, each flag is under exactly one label, which names the flag that "The chart's flags" says it should. Each label is given room for all its letters, apart from every other, and inside the chart unless the chart is narrower than that one label. A label's words and count are only tested, and so is that it's drawn in that room, at eleven window widths from 360 to 2560. (labels)
+- **A setting that was tried keeps its flag.** Only part of this is proved: a new flag never takes another's place, except that a budget's may replace an earlier budget's from the same moment, or during a drag. That each change gets a flag, that the flag stays for two weeks, and that a drag is recognized are only tested. (history)
 
-The claims in app.stet cover every handler on the page. None can fetch from the site or run a crawler except through the world, and Start over acts only once the maintainer has agreed.
+The claims in app.stet add that no control can fetch a page or run a crawler except through the simulated world, and that Start over acts only once you've agreed.
 
-The proofs stop here:
+All the rules share these gaps:
 
-- They say nothing of a call that panics or never ends. Giving out a turn is proved not to panic, but the rest of a tick is only tested, for up to a simulated year. Indexes and sums that aren't proved safe are checked at run time.
-- The page could still replace its whole world, with an earlier copy or by calling `opening_world` again, and so could a function in world.stet that isn't a method. Tests work every control, tab and shortcut, and each way out of a dialog, and check that only Start over does.
-- Each tick of the 15 days before the page opens learns only by fetching, but nothing is claimed of the code that strings them together, `World.new`.
+- **What's on the screen is only tested.** That covers every figure, the map, the chart, the tables, the requests and the toasts, which tests compare with a twin of the simulation. It also covers that each control passes on what you do, and that time runs at the chosen speed.
+- **No proof rules out a crash or a hang.** Tests run the simulation for up to a year.
+- **That only Start over turns back the clock is only tested,** by working every control, tab and shortcut. The proofs follow one world, and wouldn't notice if it were swapped for an earlier copy or a new one.
+- **The 15 days before the page opens are only partly covered.** Each step of them learns only by fetching, but the code that strings the steps together, `World.new`, could tell the crawler more.
 
-These are only tested:
+These are only tested too:
 
-- That the page moves the world on at the chosen speed, and passes on what the maintainer does.
-- That the pacer is given no more than the chosen budget, that every page gets an entry, and that it's the address that has waited longest that gets the fair turn.
-- That the line has single pages first, oldest first, and then the most searched, and that a requested redirect is followed by a requested visit. That a request's counts and the list of finished ones are right. A slow model checks the order and the counts at every visit.
-- That a request's time is tight, and never gets later but for the three exceptions. For one page it's right to the minute, unless another visit gets there first.
-- That the old crawler takes no requests, and that with none, both crawlers make the visits that they made before there were any.
-- That if nothing is ever retired, both crawlers make the visits that they made before anything could be, and that the switch makes no difference to the old one's.
-- That the count of retired addresses is right, that the old crawler's redirects are inherited, and that a section that moves back to a retired folder is found there. A slow model checks the retired addresses and their count at every visit.
-- That on day 2 some page needs every visit that it was promised, and that a page that has moved is fetched at its new address within a few visits of its old address's turn.
-- That the learned rates come near the true ones, that each of the first three habits lowers the outdated share, that retiring ends the visits to redirects after a move, and that the new crawler at least halves the old one's outdated share on this site, on the first budget of 30. On a budget of 5 or 10 it doesn't quite.
+- That the one visit in five that's kept for fairness goes to the address that has waited longest.
+- That the old crawler takes no requests, and that the retiring switch makes no difference to it.
+- That with no requests and nothing retired, both crawlers make the visits that they made before those were added.
+- That retiring ends the visits to redirects after a move, and that a section that moves back to a retired folder is found there.
+- That the inspector's promise isn't needlessly long on day 2, when some page needs every visit that it was promised.
+- That the learned rates come near the true ones, and that each of the first three habits lowers the outdated share.
+- That your crawler at least halves the old one's outdated share on this site, on the first budget of 30. On a budget of 5 or 10 it doesn't quite.
 - That each widget's family is noticed, and that the error pages, which look like one, are kept.
-- That a search finds the right pages, and that a page comes first in a search for its own title.
-- That each change gets its flag, that a flag stays for two weeks, and that the slider can tell when a drag is going on.
-- That flags share a label only when they're too close, that a label's text, count and list are right, and that the chart is measured and its labels are drawn as they were laid out. Tests in Chromium look at eleven window widths, from 360 to 2560.
-- All that the page shows: the outdated share, the map, the chart, the tables, the requests, the toasts and the promise's words. Page tests compare them with a twin of the simulation.
+- That a page comes first in a search for its own title.
+- That flags share a label only when they're too close, and that its list is right.
 
 To check it all, run `stet prove --thorough` and `stet test --thorough --scripts`. The page's tests need Chromium.
 
