@@ -32,3 +32,32 @@ Each begins on a fresh page, paused on Day 1, 00:00.
 - **A moved page can be fetched just after its promise,** since finding the redirect counts as its turn. With every section moved on day 2, 106 of the 2,408 pages were late, by two visits at most.
 - **Little-read pages can wait for months, not just weeks.** On a budget of 5, one went 64 days without a fetch, and 105 days once every section had moved. With retiring on, that second figure was 70.
 - **A widget's addresses stay retired after their section moves back,** since none is a page's own. After bug 1's steps, move the Changelog twice more and skip 28 days. The 400 under /changelog no longer redirect, but are still among the "1,081 addresses retired". They're duplicates, so no page is missed.
+
+## 2027-01-09, a second look
+
+Two more small bugs, both in the page. Again none was found in the crawler, the requests or the search. The code hasn't changed since the review above, so its three bugs stand.
+
+### What was tried
+
+- **Rules that are only tested.** Twelve random runs of 250 steps on the full site, with moves, releases, habits, requests and cancels, checked each requested visit's page and each request's counts against a separate model. All 16 settings of the habits were run on budgets of 5, 30 and 120, before and after moving every section. Learned paces were compared with the true ones for up to two years.
+- **The built page in Chromium, by touch.** Taps, long presses and drags on the chart, taps and scrolling on the map, the tables as cards, and a phone on its side.
+- **The built page, by mouse and keys.** Shift+Tab back through the page at three window sizes, shortcuts with modifiers and in a select, double clicks, picking tiles after zooming and panning, paging and searching the tables, leaving and coming back, and the chart's labels at five pixel densities. All three speeds kept time, and 370 days on Fast with 60 each of releases, moves and requests ended at 15 MB.
+
+### Bugs, worst first
+
+Each begins on a fresh page, paused on Day 1, 00:00.
+
+1. **On a touch screen, a tap on the chart reads the present, wherever it lands.**
+   - Input: on a touch screen at 390x800, skip six days, and tap the chart above "Day 4".
+   - Right answer: "Day 4, 00:00", with 11.7% and 25.7%, as a mouse gets at that spot. The readout is how a past share is read, and the owner has asked for it to fit a phone.
+   - What it did: it showed "Day 7, 00:00", with 8.7% and 22.1%, as it did for every other spot. So did a long press. A drag showed a past reading for an instant, and then Day 7 again. So a finger can't read any past share.
+2. **The keys put the focus behind the top bar, where it can't be seen.**
+   - Input: at 1280x720, scroll down 100 pixels, press `/`, and type "zzz".
+   - Right answer: the search box comes into view, so that you can see what you type.
+   - What it did: the box stayed wholly behind the bar, and "No page has those words." hung from the speed buttons. Shift+Tab does the same. Going back from the last title in the Pages table, it stopped unseen on three titles, the search box and the budget's slider. It hid titles at 1440x900 and 1920x1080 too.
+
+### For the owner to decide
+
+- **A short quiet spell undoes weeks of learning.** Skip 46 days and change nothing. For "Pause webhooks", which the inspector opens on, the guess is "every 5 days", beside a true pace of "every 13 hours" and 78 changes found in two months. Two days earlier it was right. After 92 days, "Search buckets" has "every 15 days" for a true 29 hours, and gets no visit that day. Both recover within days. In 120 days, the guess was four times too slow for the changes already seen on 4 pages, or on 41 with a budget of 120. That would suit a site whose paces change, but this one's don't, and the map says that the learned pace "sharpens as the days pass".
+- **A large request can take about half the time that it first shows.** README.md says that the time often comes forward, and the ticket asked for one "tight enough to plan by". The whole site shows Day 9, 08:34, and is done on Day 6, 02:44. With every section moved first, it shows Day 17, 17:14, and is done on Day 9, 07:22.
+- **A finger can't read a flag that has a label to itself.** A tap or a long press on "Habits" shows nothing, so a phone can't tell which habit it was, or which way. README.md promises a tap only for a shared label.
