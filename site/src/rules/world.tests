@@ -26,6 +26,19 @@ test "a larger budget keeps more searches fresh" {
   expect settled_share(Habits {}, budget: 60) * 2.0 < settled_share(Habits {}, budget: 10)
 }
 
+test "for 60 days on a budget of 120, each busy page's guess is at least half as fast as its finds" {
+  set_time_limit(240s)
+  var world = World(1)
+  world.set_budget(120)
+  for days_crawled in 16..=75 {
+    run(edit world, day)
+    for _, entry in world.ours.crawler.index.entries {
+      if entry.changes_seen < 10 { continue }
+      expect 1.0 / entry.belief.rate <= 2.0 * F64(days_crawled) / F64(entry.changes_seen)
+    }
+  }
+}
+
 test "with no habits, ours does just what the old crawler does" {
   var world = World(1, topic_count: 2)
   world.set_habits(no_habits)

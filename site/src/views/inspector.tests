@@ -1,4 +1,4 @@
-import test_tabs { css, wait }
+import test_tabs { BrowserTab, css, wait }
 import ../helpers { open_paused, text_of, twin_after }
 import ../rules/treemap
 
@@ -122,4 +122,24 @@ test "the page whose turn is next is promised one visit" {
   tab.type("Search the docs", twin.docs.pages[page].title)
   tab.press("enter")
   expect text_of(tab, "#promise").ends_with("within 1 visit: 1 day on this budget.")
+}
+
+fn guess_in_hours(tab: BrowserTab) -> Int? {
+  ["every", count, unit] = tab.texts(css("#inspector dd"))[0].split(' ').list() else return none
+  (try count.to_int()) * (if unit == "days" { 24 } else { 1 })
+}
+
+test "a busy page's guess outlasts a quiet spell" {
+  set_time_limit(240s)
+  tab = open_paused()
+  for _ in 0..46 { tab.press("d") }
+  expect text_of(tab, "#inspector h2") == "Pause webhooks"
+  expect guess_in_hours(tab) is some(7..=26)
+  expect text_of(tab, "#rival-share") == "24.1%"
+
+  for _ in 0..46 { tab.press("d") }
+  tab.type("Search the docs", "Search buckets")
+  tab.press("enter")
+  expect text_of(tab, "#inspector h2") == "Search buckets"
+  expect guess_in_hours(tab) is some(..=72)
 }
