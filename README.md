@@ -17,6 +17,10 @@ It's one page with no server, written in Stet, whose pages are experimental. It 
 
 Press `?` for a guide and the keys. On the chart, the arrow keys read each hour, and Tab goes from flag to flag. The keys pick a page by the search box or the table, and only the pointer picks a tile. Nothing is saved, and every run starts from the same site. Nothing but Start over turns back the clock or forgets a visit. Only the newest toast shows, and one that it replaced doesn't come back.
 
+### The crawler's guess
+
+A page's guess rests on all of its revisits, the old as much as the new, so a quiet spell doesn't wipe out what was learned. That suits this site, whose paces are steady. The limit is that a pace that really changed would be followed slowly, and the more slowly the longer the page had been watched.
+
 ### Recrawls
 
 A request is paid for out of the budget, so a needless one takes visits from busier pages.
@@ -76,11 +80,12 @@ These are only tested too:
 
 - That the one visit in five that's kept for fairness goes to the address that has waited longest.
 - That the old crawler takes no requests, and that the retiring switch makes no difference to it.
-- That with no requests and nothing retired, both crawlers make the visits that they made before those were added.
+- That the old crawler makes the visits that it always has. Yours has its visits pinned too, so that they can't change unnoticed.
 - That retiring ends the visits to redirects after a move, and that a section that moves back to a retired folder is found there.
 - That the inspector's promise isn't needlessly long on day 2, when some page needs every visit that it was promised.
+- That the order of a page's revisits makes no difference to its guess, and that after ten finds the guess is at least half as fast as the finds have come, or as the fastest pace that it considers.
 - That the learned rates come near the true ones, and that each of the first three habits lowers the outdated share.
-- That your crawler at least halves the old one's outdated share on this site, on the first budget of 30. On a budget of 5 or 10 it doesn't quite.
+- That your crawler at least halves the old one's outdated share on this site, on the first budget of 30. On a budget of 5 it doesn't quite.
 - That each widget's family is noticed, and that the error pages, which look like one, are kept.
 - That a page comes first in a search for its own title.
 - That flags share a label only when they're too close, and that its list is right.

@@ -11,35 +11,39 @@ pub const rates: List<F64> = List.filled_by(candidates, i => F64(i - 8).exp2())
 pub fn position_of(rate: F64) -> F64 { (rate / rates[0]).log2() / F64(candidates - 1) }
 
 // Before any visit, about once in 16 days is likeliest.
-const prior: List<F64> = normalized(rates.map(rate => (-(rate.log2() + 4.0).powi(2) / 12.0).exp()))
+const prior: List<F64> = rates.map(rate => -(rate.log2() + 4.0).powi(2) / 12.0)
 
-pub const usual_rate: F64 = typical_rate(prior)
+pub const usual_rate: F64 = typical_rate(chances_from(prior))
 
-// `chances` has one for each of the rates, and `rate` is the best single guess.
-pub type Belief { pub readonly chances: List<F64>, pub readonly rate: F64 }
+// `scores` has the logarithm of each rate's weight. Every visit adds to them, so an old visit
+// counts as much as a new one, and no weight gets too small to hold. `rate` is the best single
+// guess.
+pub type Belief { scores: List<F64>, pub readonly rate: F64 }
 
-pub fn Belief.new() -> Belief { Belief { chances: prior, rate: usual_rate } }
+pub fn Belief.new() -> Belief { Belief { scores: prior, rate: usual_rate } }
+
+// How likely each of the rates is.
+pub fn Belief.chances(self) -> List<F64> { chances_from(@scores) }
 
 // The chance that a page that changes `rate` times a day has changed within `days`.
 pub fn chance_of_change(rate: F64, days: F64) -> F64 { -(-rate * days).expm1() }
 
 // Takes in a visit that came `days` after the one before.
 pub fn Belief.observe(edit self, days: F64, has_changed: Bool) {
-  // A trace of the prior is mixed in, so that no rate is ever ruled out for good.
-  doubt = 0.001
-  @chances = normalized(List.filled_by(candidates, i => {
-    change = chance_of_change(rates[i], days)
-    (@chances[i] + doubt * prior[i]) * (if has_changed { change } else { 1.0 - change })
-  }))
+  // No rate explains a change in no time, so such a visit can't tell them apart.
+  if days == 0.0 { return }
+  for i, rate in rates {
+    @scores[i] += if has_changed { chance_of_change(rate, days).ln() } else { -rate * days }
+  }
 
-  @rate = typical_rate(@chances)
+  @rate = typical_rate(@chances())
 }
 
-fn normalized(weights: [F64]) -> List<F64> {
-  // The floor keeps the total above zero when a visit was impossible under every rate.
-  floored = weights.map(weight => max(weight, 1e-30))
-  total = floored.sum()
-  floored.map(weight => weight / total)
+fn chances_from(scores: [F64]) -> List<F64> {
+  best = scores.max() else panic("each rate has a score")
+  weights = scores.map(score => (score - best).exp())
+  total = weights.sum()
+  weights.map(weight => weight / total)
 }
 
 // The geometric mean, which a small chance of a huge rate doesn't swamp.

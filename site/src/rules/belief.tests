@@ -30,7 +30,7 @@ test "a change raises the guess, and a quiet spell lowers it" {
 test "the chances add up to one after any visits" (visits: List<(u32, Bool)>) {
   var belief = Belief()
   for (minutes, has_changed) in visits { belief.observe(F64(minutes) / 1440.0, has_changed) }
-  expect belief.chances.sum().is_near(1.0, 1e-9)
+  expect belief.chances().sum().is_near(1.0, 1e-9)
   expect 0.0039 < belief.rate < 8.001
 }
 

@@ -227,7 +227,7 @@ test "a release and a move at one moment share a label, which names the release"
   tab.click("Publish a major release")
   tab.click("Move /guides to /learn")
   expect text_of(tab, ".label") == "Takeover | v5.0.0 +1"
-  expect text_of(tab, "#our-share") == "69.5%"
+  expect text_of(tab, "#our-share") == "69.4%"
 
   shared = css(".label", text: "v5.0.0 +1")
   covered: List<Text> = ["Published v5.0.0 · Day 5, 00:00", "Moved Guides · Day 5, 00:00"]

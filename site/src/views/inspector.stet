@@ -85,11 +85,12 @@ view Learning(page: Size, entry: Entry, true_rate: F64) {
 
 // A bar for each rate that the crawler considers, as tall as it thinks that rate likely.
 view Chances(belief: Belief, true_rate: F64) {
-  live tallest = belief.chances.max() else 1.0
+  live chances = belief.chances()
+  live tallest = @chances.max() else 1.0
 
   <div role="img" aria-label="How likely the crawler thinks each pace is">
     <div class="bars">
-      for i, chance in belief.chances key i {
+      for i, chance in @chances key i {
         <i style.height="{(100.0 * chance / @tallest).round_to(1)}%"></i>
       }
       <b style.left="{across_bars(true_rate).round_to(1)}%"></b>

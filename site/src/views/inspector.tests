@@ -60,7 +60,7 @@ test "a click on a tile shows all that's known of its page" {
     wording.percent(entry.suspicion(86400)),
   ]
 
-  likeliest = entry.belief.chances.find(entry.belief.chances.max() else 0.0) else 0
+  likeliest = entry.belief.chances().find(entry.belief.chances().max() else 0.0) else 0
   expect tab.bounding_box(css(".bars i:nth-child({likeliest + 1})")).height > 40.0
   bars = tab.bounding_box(css(".bars"))
   marked = (tab.bounding_box(css(".bars b")).x + 1.0 - bars.x) / bars.width * 12.0

@@ -53,14 +53,14 @@ test "a recrawl of the whole site heals a major release sooner" {
   skip_days(tab, 7)
   tab.click("Publish a major release")
   tab.click("Recrawl the whole site")
-  expect text_of(tab, "#our-share") == "56.6%"
+  expect text_of(tab, "#our-share") == "57.1%"
   expect open_requests(tab) == ["Whole site: 0 of 2,408 fetched, 0 had changed"]
   expect text_of(tab, ".label") == "Takeover | v5.0.0 +1"
   expect tab.name_of(css(".flag:nth-child(3 of .flag)"))
     == "Asked for a recrawl of the whole site · Day 8, 00:00"
 
   skip_days(tab, 1)
-  expect text_of(tab, "#our-share, #rival-share") == "20.0% | 55.1%"
+  expect text_of(tab, "#our-share, #rival-share") == "19.7% | 55.1%"
   var twin = twin_after(7)
   _ = twin.publish(:major)
   twin.ask(:site)
