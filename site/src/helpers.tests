@@ -11,10 +11,10 @@ pub fn open_paused() -> BrowserTab {
   tab
 }
 
-pub fn open_on_a_phone() -> BrowserTab {
+pub fn open_on_a_phone(width: Int = 360, height: Int = 740) -> BrowserTab {
   tab = open_blank_tab()
   tab.add_touch_screen()
-  tab.resize(360, 740)
+  tab.resize(width, height)
   tab.visit("/")
   tab.tap("Pause")
   tab
