@@ -1,6 +1,7 @@
 // Reading the chart's past shares.
+import random
 import test_tabs { BrowserTab, css, wait }
-import ../helpers { open_on_a_phone, outdated_percent, text_of, twin_after }
+import ../helpers { open_on_a_phone, open_paused, outdated_percent, text_of, twin_after }
 
 with test_tabs
 
@@ -35,4 +36,69 @@ test "a tap reads the chart at that spot, until a tap somewhere else" {
   expect readout(tab) == ["Day 1, 00:00", "Yours 26.7%", "Old 26.7%"]
   tab.tap(css("#score-title"))
   expect readout(tab).is_empty()
+}
+
+const elsewhere: List<Text> = ["h1", "#score-title", ".segmented > :first-child"]
+
+// Swipes up from a point of the target, which has to scroll the page, and then goes back to the
+// top.
+fn swipe(tab: BrowserTab, target: Str, x: F64) {
+  top = tab.bounding_box(css("h1")).y
+  tab.finger_down(target, x, 15.0)
+  tab.finger_move(target, x, -45.0)
+  tab.finger_up()
+  wait(1s)
+  expect tab.bounding_box(css("h1")).y < top
+  tab.press("home")
+}
+
+test "whatever a finger does, the readout is what a mouse gets where it last tapped" {
+  set_time_limit(120s)
+  (phone, desktop) = (open_on_a_phone(), open_paused())
+  desktop.resize(360, 740)
+  for key in ["d", "r", "d", "d", "r", "r", "d"] {
+    for tab in [phone, desktop] { tab.press(key) }
+  }
+
+  var rng = random.new(each(1, 2)), expected = List<Text>()
+  for _ in 0..30 {
+    area = phone.bounding_box(css("#plot"))
+    flags = phone.bounding_boxes(css(".flag"))
+
+    // A flag's line can take the focus, so half of the spots are on one.
+    on_flag = flags[rng.below(flags.size)].x - area.x + 2.0
+    x = (if rng.chance(0.5) { on_flag } else { 1.0 + rng.float() * (area.width - 2.0) }).round()
+    match rng.below(8) {
+      0 => swipe(phone, css("#plot"), x)
+      1 => swipe(phone, css("#score-title"), 20.0)
+      2 => for tab in [phone, desktop] { tab.press("d") }
+      3 => {
+        phone.tap(css(elsewhere[rng.below(elsewhere.size)]))
+        expected = []
+      }
+      else => {
+        tap_chart(phone, x)
+        desktop.point_at(css("#plot"), x, 60.0)
+        expected = readout(desktop)
+        expect expected.size == 3
+      }
+    }
+
+    wait(1s)
+    expect readout(phone) == expected
+  }
+}
+
+test "a tap on any other part of the page clears a tapped reading" {
+  set_time_limit(120s)
+  tab = open_on_a_phone()
+  while not tab.is_visible("Every widget is live") { tab.click(css("button", showing: "Add a")) }
+
+  // The button that's now disabled is in the middle of its box.
+  for target in elsewhere + ["#map", "#budget", ".task:has(> button:disabled)"] {
+    tap_chart(tab, 30.0)
+    expect readout(tab).size == 3
+    tab.tap(css(target))
+    expect readout(tab).is_empty()
+  }
 }
