@@ -43,6 +43,11 @@ The fourth habit stops your crawler going back to addresses that only redirect. 
 - A section can move back to a folder that it had before. So an address comes out of retirement as soon as the site gives it as a page's own, as a redirect to it does. The same goes for one that's visited while the switch is off, and no longer redirects. The crawler isn't told of the move, so the count falls only as it finds out.
 - An address isn't retired while it's still the one that the search lists for a page, or the one that a request was sent on to. That only holds it up if the page moves again before the redirect is followed, and then only until the page is fetched.
 
+### Reading the chart
+
+- The mouse reads the hour that it points at, for as long as it's on the chart.
+- A tap shows the reading that a mouse gets at that spot, and it stays until a tap somewhere else. It keeps to its hour as time runs on. A swipe scrolls the page, and leaves the reading as it was.
+
 ### The chart's flags
 
 - Each release, move and widget has a flag, and so has each flip of a habit's switch, whose words say which habit and which way. Asking for a section or the site has one too, but a single page or a cancel doesn't.

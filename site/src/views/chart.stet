@@ -9,12 +9,15 @@ import ../rules/plot { Plot }
 import ../rules/wording { percent }
 import ../simulation
 
-pub view Chart() {
-  // How far across the chart the pointer is, from 0 to 1.
-  var pointer: F64? = none
+// A time that was picked on the chart. The keys' lasts while the chart has the focus, and a
+// finger's until a tap somewhere else.
+data Cursor { at: Int, set_by: Device }
+type Device = keys | finger
 
-  // The time that the arrow keys have come to, while the chart has the focus.
-  var cursor: Int? = none
+pub view Chart() {
+  // How far across the chart the mouse is, from 0 to 1.
+  var pointer: F64? = none
+  var cursor: Cursor? = none
 
   // The lines run on from the last hourly sample to this moment.
   live latest = Sample {
@@ -26,7 +29,7 @@ pub view Chart() {
   live samples = simulation.world.history.samples + [@latest]
   live plot = Plot.fitting(@samples)
   live our_line = @plot.line(@samples, sample => sample.ours)
-  live read_at = if @pointer is some(part) { some(@plot.time_at(part)) } else { @cursor }
+  live read_at = if @pointer is some(part) { some(@plot.time_at(part)) } else { @cursor?.at }
   live reading = if @read_at is some(time) { history.nearest(@samples, time) } else { none }
 
   fn step(is_back: Bool) {
@@ -37,8 +40,24 @@ pub view Chart() {
       @samples.first_where(sample => sample.at > from)
     }
 
-    @cursor = next?.at else from
+    @cursor = Cursor { at: next?.at else from, set_by: :keys }
     @pointer = none
+  }
+
+  fn tap(event: PointerEvent) {
+    sample = history.nearest(@samples, @plot.time_at(event.x / event.width)) else return
+    @cursor = Cursor { at: sample.at, set_by: :finger }
+    @pointer = none
+  }
+
+  // A swipe that scrolls the page has no pointerup, so it leaves the reading alone.
+  task clear_on_a_tap_elsewhere {
+    run while @cursor?.set_by == :finger
+
+    loop {
+      lift = await document.next_pointerup()
+      if lift.target_element?.closest("#plot") is none { @cursor = none }
+    }
   }
 
   <div class="chart">
@@ -48,11 +67,16 @@ pub view Chart() {
       role="group"
       aria-label="Chart, which the left and right arrow keys read"
       tabindex="0"
-      on.focus={if @pointer is none { @cursor = @latest.at }}
-      on.focusout={@cursor = none}
+      on.focus={
+        if @pointer is none and @cursor is none {
+          @cursor = Cursor { at: @latest.at, set_by: :keys }
+        }
+      }
+      on.focusout={if @cursor?.set_by != :finger { @cursor = none }}
       on.keydown.left.prevent={step(true)}
       on.keydown.right.prevent={step(false)}
-      on.pointermove={@pointer = event.x / event.width}
+      on.pointermove={if not event.touch { @pointer = event.x / event.width }}
+      on.pointerup={if event.touch { tap(event) }}
       on.pointerleave={@pointer = none}
     >
       <Axes plot={@plot}/>
