@@ -102,3 +102,22 @@ test "a tap on any other part of the page clears a tapped reading" {
     expect readout(tab).is_empty()
   }
 }
+
+fn click_chart(tab: BrowserTab, x: F64) {
+  tab.point_at(css("#plot"), x, 60.0)
+  tab.pointer_down()
+  tab.pointer_up()
+}
+
+test "after a click, the arrow keys step from that spot, even with the mouse off the chart" {
+  set_time_limit(120s)
+  tab = open_paused()
+  tab.resize(1440, 900)
+  for _ in 0..6 { tab.click("Skip a day") }
+  click_chart(tab, above(tab, "Day 4"))
+  tab.hover(css("#score-title"))
+  tab.press("left")
+  expect readout(tab) is ["Day 3, 23:00", _, "Old 25.8%"]
+  for _ in 0..2 { tab.press("right") }
+  expect readout(tab) is ["Day 4, 01:00", _, _]
+}
