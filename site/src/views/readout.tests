@@ -2,6 +2,7 @@
 import random
 import test_tabs { BrowserTab, css, wait }
 import ../helpers { open_on_a_phone, open_paused, outdated_percent, text_of, twin_after }
+import ../rules/clock
 
 with test_tabs
 
@@ -120,4 +121,47 @@ test "after a click, the arrow keys step from that spot, even with the mouse off
   expect readout(tab) is ["Day 3, 23:00", _, "Old 25.8%"]
   for _ in 0..2 { tab.press("right") }
   expect readout(tab) is ["Day 4, 01:00", _, _]
+}
+
+test "whatever the mouse and Tab have done, an arrow key steps from where the reader was" {
+  set_time_limit(120s)
+  tab = open_paused()
+  for _ in 0..2 { tab.press("d") }
+  tab.focus(css("#plot"))
+  width = tab.bounding_box(css("#plot")).width
+
+  // These count hours from the takeover, and the present is 48.
+  var pointed: Int? = none, keyed: Int? = 48, clicked: Int? = none, rng = random.new(each(1, 2))
+  for _ in 0..120 {
+    // The chart spans 192 hours, from 48 before the takeover. That flag's line is over hour 1.
+    hour = if rng.chance(0.3) { 1 } else { rng.below(49) }
+    x = width * F64(48 + hour) / 192.0
+    match rng.below(7) {
+      0 => {
+        tab.point_at(css("#plot"), x, 60.0)
+        pointed = hour
+      }
+      1 => {
+        click_chart(tab, x)
+        (pointed, keyed, clicked) = (hour, none, hour)
+      }
+      2 | 3 => {
+        tab.hover(css("#score-title"))
+        pointed = none
+      }
+      4 => {
+        tab.focus("How it works")
+        tab.press("tab")
+        (keyed, clicked) = (if pointed is none { some(48) } else { none }, none)
+      }
+      else => {
+        (key, change) = if rng.chance(0.5) { ("left", -1) } else { ("right", 1) }
+        tab.press(key)
+        (pointed, keyed) = (none, min((pointed else keyed else clicked else 48) + change, 48))
+      }
+    }
+
+    shown = if pointed is none { keyed } else { pointed }
+    expect readout(tab).first() == shown.map(hours => clock.stamp(hours * clock.hour))
+  }
 }
