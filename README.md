@@ -47,6 +47,7 @@ The fourth habit stops your crawler going back to addresses that only redirect. 
 
 - The mouse reads the hour that it points at, for as long as it's on the chart.
 - A tap shows the reading that a mouse gets at that spot, and it stays until a tap somewhere else. It keeps to its hour as time runs on. A swipe scrolls the page, and leaves the reading as it was.
+- While the chart or one of its flags has the focus, the arrow keys step from the reading that's showing. If none is, they step from the spot that you clicked, or from the present if you came by Tab.
 
 ### The chart's flags
 

@@ -9,10 +9,10 @@ import ../rules/plot { Plot }
 import ../rules/wording { percent }
 import ../simulation
 
-// A time that was picked on the chart. The keys' lasts while the chart has the focus, and a
-// finger's until a tap somewhere else.
+// A time that was picked on the chart. A finger's lasts until a tap somewhere else, and the others
+// while the chart has the focus. The mouse's isn't shown, and only gives the keys a place to start.
 data Cursor { at: Int, set_by: Device }
-type Device = keys | finger
+type Device = keys | finger | mouse
 
 pub view Chart() {
   // How far across the chart the mouse is, from 0 to 1.
@@ -29,11 +29,12 @@ pub view Chart() {
   live samples = simulation.world.history.samples + [@latest]
   live plot = Plot.fitting(@samples)
   live our_line = @plot.line(@samples, sample => sample.ours)
-  live read_at = if @pointer is some(part) { some(@plot.time_at(part)) } else { @cursor?.at }
+  live shown_cursor = if @cursor?.set_by == :mouse { none } else { @cursor?.at }
+  live read_at = if @pointer is some(part) { some(@plot.time_at(part)) } else { @shown_cursor }
   live reading = if @read_at is some(time) { history.nearest(@samples, time) } else { none }
 
   fn step(is_back: Bool) {
-    from = @reading?.at else return
+    from = @reading?.at else @cursor?.at else @latest.at
     next = if is_back {
       @samples.last_where(sample => sample.at < from)
     } else {
@@ -44,10 +45,11 @@ pub view Chart() {
     @pointer = none
   }
 
-  fn tap(event: PointerEvent) {
-    sample = history.nearest(@samples, @plot.time_at(event.x / event.width)) else return
-    @cursor = Cursor { at: sample.at, set_by: :finger }
-    @pointer = none
+  fn pick(event: PointerEvent) {
+    part = event.x / event.width
+    sample = history.nearest(@samples, @plot.time_at(part)) else return
+    @cursor = Cursor { at: sample.at, set_by: if event.touch { :finger } else { :mouse } }
+    @pointer = if event.touch { none } else { part }
   }
 
   // A swipe that scrolls the page has no pointerup, so it leaves the reading alone.
@@ -76,7 +78,7 @@ pub view Chart() {
       on.keydown.left.prevent={step(true)}
       on.keydown.right.prevent={step(false)}
       on.pointermove={if not event.touch { @pointer = event.x / event.width }}
-      on.pointerup={if event.touch { tap(event) }}
+      on.pointerup={pick(event)}
       on.pointerleave={@pointer = none}
     >
       <Axes plot={@plot}/>
