@@ -15,7 +15,7 @@ It's one page with no server, written in Stet, whose pages are experimental. It 
 - **Ask for a recrawl** of a section or the whole site, or of one page from the inspector.
 - **Look closer:** search, or click a tile, to compare the search's answer with the page's. You can edit that page, and wait for the crawler to find out.
 
-Press `?` for a guide and the keys. On the chart, the arrow keys read each hour, and Tab goes from flag to flag. The keys pick a page by the search box or the table, and only the pointer picks a tile. Nothing is saved, and every run starts from the same site. Nothing but Start over turns back the clock or forgets a visit. Only the newest toast shows, and one that it replaced doesn't come back.
+Press `?` for a guide and the keys. On the chart, the arrow keys read each hour, and Tab goes from flag to flag. The keys pick a page by the search box or the table, and only the pointer picks a tile. Whatever the keys put the focus on, type in or press comes into view below the top bar: all of it if it fits, and otherwise its top. Nothing is saved, and every run starts from the same site. Nothing but Start over turns back the clock or forgets a visit. Only the newest toast shows, and one that it replaced doesn't come back.
 
 ### The crawler's guess
 
