@@ -117,3 +117,41 @@ test "it works with the other three off, and Start over turns it off and them on
   expect not tab.is_checked(switch) and tab.count(css("#retired")) == 0
   for label in other_switches { expect tab.is_checked(label) }
 }
+
+fn verdicts(tab: BrowserTab, families: [Str]) -> List<Text> {
+  tab.click(role(:tab, "Address families"))
+  (names, said) =
+    (tab.texts(css("tbody tr > :first-child")), tab.texts(css("tbody tr > :nth-child(2)")))
+  families.map(family => said[names.find(family) else panic("{family} isn't listed")])
+}
+
+test "an endless family whose addresses are all retired says so, until they get turns again" {
+  set_time_limit(120s)
+  tab = open_paused()
+  tab.click("Exclude endless families")
+  tab.click(switch)
+  move(tab, :changelog)
+  skip_days(tab, 21)
+  families = ["/changelog/index?month=*", "/news/index?month=*"]
+  expect text_of(tab, "#retired") == "681 addresses retired"
+  expect verdicts(tab, families) == ["Retired", "Endless, but still visited"]
+  tab.click("Exclude endless families")
+  expect verdicts(tab, families) == ["Retired", "Excluded"]
+  tab.click("Exclude endless families")
+  tab.click(switch)
+  expect verdicts(tab, families) == ["Endless, but still visited", "Endless, but still visited"]
+}
+
+test "a family of real pages is retired when they move, and kept again when they move back" {
+  set_time_limit(120s)
+  tab = open_paused()
+  tab.click(switch)
+  move(tab, :errors)
+  skip_days(tab, 14)
+  families = ["/errors/show?code=*", "/problems/show?code=*"]
+  expect verdicts(tab, families) == ["Retired", "Kept: these are real pages"]
+  tab.click("Move /problems to /faults")
+  tab.click("Move /faults to /errors")
+  skip_days(tab, 14)
+  expect verdicts(tab, families) == ["Kept: these are real pages", "Retired"]
+}
