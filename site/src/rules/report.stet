@@ -88,6 +88,27 @@ fn section_of(world: World, visit: Visit) -> Section? {
 }
 
 pub fn families(world: World) -> List<FamilyRow> {
+  spec seen = world.ours.crawler.frontier
+  claim result.map(row => row.name) == seen.families.map(family => family.name)
+
+  // A family is called "Retired" exactly when the switch is on and all its addresses are.
+  claim every index, row in result {
+    (row.verdict == "Retired")
+      == (world.habits.retires_addresses and every known in seen.known {
+        if known.family == index { known.redirect == :spent }
+      })
+  }
+
+  // The table never says that a family gets visits when it can't, or that it can't when it can.
+  claim every index, row in result {
+    can_be_visited = any id, known in seen.known {
+      known.family == index and seen.is_open(id, world.habits)
+    }
+
+    (if row.verdict == "Endless, but still visited" { can_be_visited })
+      and (if row.verdict == "Retired" or row.verdict == "Excluded" { not can_be_visited })
+  }
+
   rival_families = world.rival.crawler.frontier.families
   world.ours.crawler.frontier.families.map(family => FamilyRow {
     name: family.name,

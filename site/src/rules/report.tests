@@ -1,4 +1,6 @@
-import ./helpers { Step, take_step }
+import ./clock { hour }
+import ./crawler { Habits }
+import ./helpers { Step, run, take_step }
 
 // Goes by the address's spelling alone. Only an ancient one is in none of the folders.
 fn is_address_of(world: World, section: Section, address: Str) -> Bool {
@@ -18,5 +20,29 @@ test "every visit is counted for the one section whose address it was" (steps: L
   for index, section in Section.all {
     count = log.count(visit => is_address_of(world, section, visit.address))
     expect rows[index].visit_share == F64(count) / F64(log.size)
+  }
+}
+
+// This finds a family's addresses by their spelling, and not by the frontier's list.
+test "retiring changes the verdict of just those families whose addresses are all retired" (
+  moved: List<Section>,
+  steps: List<Step>,
+  excludes_families: Bool,
+) {
+  set_time_limit(120s)
+  var world = World(1, topic_count: 1)
+  for section in [Section.errors] + moved { world.move(section) }
+  run(edit world, 6 * hour)
+  for step in steps { take_step(edit world, step) }
+  world.set_habits(Habits { excludes_families })
+  plain = families(world)
+  world.set_habits(Habits { excludes_families, retires_addresses: true })
+  for index, row in families(world) {
+    members = world.ours.crawler.frontier.known.filter(
+      known => known.address.starts_with(row.name[..row.name.size - 1])
+    )
+    expect members.size == row.addresses and members.size > 0
+    is_retired = members.all(known => known.redirect == :spent)
+    expect row.verdict == if is_retired { "Retired" } else { plain[index].verdict }
   }
 }
