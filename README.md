@@ -39,6 +39,7 @@ A request is paid for out of the budget, so a needless one takes visits from bus
 The fourth habit stops your crawler going back to addresses that only redirect. It's off at first and after Start over, and works with any setting of the other three. The old crawler retires nothing.
 
 - While it's on, an address is retired once your crawler has found that it redirects, and has then visited the address that it redirects to. A retired address gets no visits, and those go to other addresses as usual. A line under the switch gives the count.
+- While it's on, a family whose known addresses are all retired says "Retired" in Address families, in place of any other verdict.
 - Redirects that were found while it was off count too, and so do those inherited from the old crawler. Turning it off gives the retired addresses their turns again.
 - A section can move back to a folder that it had before. So an address comes out of retirement as soon as the site gives it as a page's own, as a redirect to it does. The same goes for one that's visited while the switch is off, and no longer redirects. The crawler isn't told of the move, so the count falls only as it finds out.
 - An address isn't retired while it's still the one that the search lists for a page, or the one that a request was sent on to. That only holds it up if the page moves again before the redirect is followed, and then only until the page is fetched.
@@ -66,6 +67,7 @@ The proofs are about the simulation, in site/src/rules, and each rule ends with 
 - **Every known page outside an excluded family eventually gets another turn.** Each address that your crawler hasn't excluded or retired is visited in the end, however many more are discovered or asked for. The address that the search lists for a page is never excluded or retired. One that a redirect points to is never excluded, and isn't retired unless it's found to redirect too. The old crawler gives those two kinds their turns as well. That the right families are excluded is only tested. (rota, frontier, crawler, crawl, world)
 - **The inspector's promise is kept.** Every listed page has one. Its listed address is visited within the promised visits, and within the promised days unless the budget is lowered. If that address was already known to redirect, it may be retired first, and then the page is fetched by another address in that time. For a page that has moved, the promised visit may find only a redirect. That the page is then fetched within a few more visits is only tested. (promise)
 - **No visit goes to an address while it's retired.** That holds whatever the other habits and the requests. With the switch on, an address is retired exactly when its redirect has been found and followed, and neither the search nor a request still uses it. It comes back exactly when the site gives it as a page's own, or a visit made with the switch off finds no redirect. With the switch off, only exclusion keeps an address from its turns. The count, and that the old crawler's redirects are inherited, are only tested. (frontier, crawler, crawl, world)
+- **A family is called "still visited" only if one of its addresses can get a visit.** One that's called "Excluded" or "Retired" has none that can. It's called "Retired" exactly when the switch is on and all its known addresses are retired. Which addresses make up a family is only tested, and so is the choice among the other verdicts. (report)
 - **A request finishes exactly when each of its pages has been fetched since it was made,** unless it's canceled or replaced. Asking or canceling leaves every other request as it was. That a request covers the right pages is only tested, and so are its counts and the list of finished ones. (requests, world)
 - **A request is done by the time that it showed,** unless you then lower the budget, make another request or move a section. That the time isn't needlessly late, and never slips for any other reason, is only tested. (deadline, crawl, world)
 - **While any page waits, two visits in five go to requests.** Whatever the habits, those two go to the page that's first in line. No visit is "Requested" while no page waits. The order of the line is only tested, and so is that a requested visit follows a requested redirect. (rota, crawler, requests)
@@ -94,6 +96,7 @@ These are only tested too:
 - That your crawler at least halves the old one's outdated share on this site, on the first budget of 30. On a budget of 5 it doesn't quite.
 - That each widget's family is noticed, and that the error pages, which look like one, are kept.
 - That a page comes first in a search for its own title.
+- That the mouse, a finger and the keys each read the chart's past, and that the keys bring the focus into view below the top bar. Touch has been tried only on Chromium's simulated touch screen.
 - That flags share a label only when they're too close, and that its list is right.
 
 To check it all, run `stet prove --thorough` and `stet test --thorough --scripts`. The page's tests need Chromium.

@@ -254,6 +254,15 @@ spec fn moved_on(was: Redirect?, visited: Int, is_needed: Bool) -> Redirect? {
 
 pub fn Frontier.spent_count(self) -> Int { @known.count(known => known.redirect == :spent) }
 
+pub fn Frontier.is_family_spent(self, family: Int) -> Bool {
+  @known.all(known => known.family != family or known.redirect == :spent)
+}
+
+// Whether any of the family's addresses may be visited.
+pub fn Frontier.is_family_open(self, family: Int, habits: Habits) -> Bool {
+  @known.any(known => known.family == family and is_open_among(known, @families, habits))
+}
+
 pub fn Frontier.first_unvisited(self, habits: Habits) -> Size? {
   @known.find_where(known => known.last_visit is none and is_open_among(known, @families, habits))
 }

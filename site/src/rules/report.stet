@@ -2,9 +2,9 @@
 import fields { Fields }
 import ./catalog { Section }
 import ./crawl { Crawl, Visit }
-import ./crawler { Finding }
+import ./crawler { Finding, Habits }
 import ./freshness
-import ./frontier { Family }
+import ./frontier { Frontier }
 import ./world { World }
 
 // The rates are in changes a day, and `age` is the seconds since the page was fetched.
@@ -109,20 +109,27 @@ pub fn families(world: World) -> List<FamilyRow> {
       and (if row.verdict == "Retired" or row.verdict == "Excluded" { not can_be_visited })
   }
 
+  frontier = world.ours.crawler.frontier
   rival_families = world.rival.crawler.frontier.families
-  world.ours.crawler.frontier.families.map(family => FamilyRow {
-    name: family.name,
-    verdict: verdict(family, world.habits.excludes_families),
-    addresses: family.members,
-    duplicates: family.duplicates,
-    rival_addresses: rival_families.first_where(other => other.name == family.name)?.members else 0,
+  List.filled_by(frontier.families.size, index => {
+    family = frontier.families[index]
+    FamilyRow {
+      name: family.name,
+      verdict: verdict(frontier, index, world.habits),
+      addresses: family.members,
+      duplicates: family.duplicates,
+      rival_addresses: rival_families.first_where(other => other.name == family.name)?.members
+        else 0,
+    }
   })
 }
 
-fn verdict(family: Family, excludes: Bool) -> Str {
+fn verdict(frontier: Frontier, index: Int, habits: Habits) -> Str {
+  family = frontier.families[index]
+  if habits.retires_addresses and frontier.is_family_spent(index) { return "Retired" }
   if family.has_original { return "Kept: these are real pages" }
   if not family.is_endless() { return "Under watch" }
-  if excludes { "Excluded" } else { "Endless, but still visited" }
+  if frontier.is_family_open(index, habits) { "Endless, but still visited" } else { "Excluded" }
 }
 
 // The last day's visits.
@@ -134,5 +141,3 @@ pub fn visits(crawl: Crawl) -> List<VisitRow> {
     finding: visit.finding.label,
   })
 }
-
-expect verdict(Family { name: "/a?b=*", duplicates: 11 }, true) == "Under watch"

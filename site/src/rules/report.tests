@@ -1,5 +1,4 @@
 import ./clock { hour }
-import ./crawler { Habits }
 import ./helpers { Step, run, take_step }
 
 // Goes by the address's spelling alone. Only an ancient one is in none of the folders.
@@ -45,4 +44,12 @@ test "retiring changes the verdict of just those families whose addresses are al
     is_retired = members.all(known => known.redirect == :spent)
     expect row.verdict == if is_retired { "Retired" } else { plain[index].verdict }
   }
+}
+
+test "a family is under watch until its twelfth duplicate" {
+  var frontier = Frontier()
+  for month in 0..11 { frontier.mark_duplicate(frontier.add("/news?month={month}")) }
+  expect verdict(frontier, 0, Habits {}) == "Under watch"
+  frontier.mark_duplicate(frontier.add("/news?month=11"))
+  expect verdict(frontier, 0, Habits {}) == "Excluded"
 }
