@@ -70,7 +70,7 @@ pub view Chart() {
       aria-label="Chart, which the left and right arrow keys read"
       tabindex="0"
       on.focus={
-        if @pointer is none and @cursor is none {
+        if @pointer is none and @cursor?.set_by != :finger {
           @cursor = Cursor { at: @latest.at, set_by: :keys }
         }
       }

@@ -165,3 +165,15 @@ test "whatever the mouse and Tab have done, an arrow key steps from where the re
     expect readout(tab).first() == shown.map(hours => clock.stamp(hours * clock.hour))
   }
 }
+
+test "Tab reads the present, even after a drag from elsewhere was let go on the chart" {
+  tab = open_paused()
+  tab.hover(css("#verdict"))
+  tab.pointer_down()
+  tab.point_at(css("#plot"), 30.0, 60.0)
+  tab.pointer_up()
+  tab.hover(css("#score-title"))
+  tab.focus("How it works")
+  tab.press("tab")
+  expect readout(tab) is ["Day 1, 00:00", _, _]
+}
