@@ -1,13 +1,23 @@
 // Page tests keep a twin of the page's world, and work out from it what the page should show.
 import test_tabs { BrowserTab, css, open_blank_tab, open_tab }
+import ./rules/catalog { Section }
 import ./rules/crawl { Crawl }
 import ./rules/world { World }
 
 pub const ticks_a_day = 8640
 
+// The switches that are on when the page opens.
+pub const first_switches = ["Learn change rates", "Weigh by readers", "Exclude endless families"]
+
 pub fn open_paused() -> BrowserTab {
   tab = open_tab("/")
   tab.click("Pause")
+  tab
+}
+
+pub fn open_wide() -> BrowserTab {
+  tab = open_paused()
+  tab.resize(1440, 900)
   tab
 }
 
@@ -18,6 +28,28 @@ pub fn open_on_a_phone(width: Int = 360, height: Int = 740) -> BrowserTab {
   tab.visit("/")
   tab.tap("Pause")
   tab
+}
+
+pub fn skip_days(tab: BrowserTab, count: Int) {
+  for _ in 0..count { tab.click("Skip a day") }
+}
+
+pub fn move_section(tab: BrowserTab, from: Str, to: Str) {
+  section = Section.all.first_where(other => other.folders.has(from))
+    else panic("no section can be at {from}")
+  tab.type("Move a section", section.name)
+  tab.click("Move {from} to {to}")
+}
+
+// Opens the search's first result in the inspector.
+pub fn pick_page(tab: BrowserTab, words: Str) {
+  tab.type("Search the docs", words)
+  tab.press("enter")
+}
+
+pub fn start_over(tab: BrowserTab) {
+  tab.click("Start over")
+  tab.click("Back to day 1")
 }
 
 pub fn twin_after(days: Int) -> World {

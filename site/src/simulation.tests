@@ -3,7 +3,9 @@
 // control. Where they can, they find the controls on the page, and so cover one that's added later.
 import test_tabs { BrowserTab, css, role, wait }
 import ./commands
-import ./helpers { expect_score, open_paused, text_of, ticks_a_day, twin_after }
+import ./helpers {
+  expect_score, open_paused, open_wide, pick_page, skip_days, text_of, ticks_a_day, twin_after,
+}
 
 with test_tabs
 
@@ -11,16 +13,15 @@ with test_tabs
 fn open_on_day_3() -> BrowserTab {
   tab = open_paused()
   tab.type("Visit budget", "60")
-  for _ in 0..2 { tab.click("Skip a day") }
+  skip_days(tab, 2)
   tab
 }
 
 fn progress(tab: BrowserTab) -> Text { text_of(tab, "#clock, #our-visits, #rival-visits") }
 
 test "choosing a table, and then canceling Start over, leaves the world as it was" {
-  tab = open_paused()
-  tab.resize(1440, 900)
-  for _ in 0..2 { tab.click("Skip a day") }
+  tab = open_wide()
+  skip_days(tab, 2)
   before = progress(tab)
   for book in ["Visits", "Sections"] { tab.click(role(:tab, book)) }
   tab.click("Start over")
@@ -95,8 +96,7 @@ test "typing, picking, dragging and resizing don't turn back the clock or forget
   tab = open_on_day_3()
   before = progress(tab)
   tab.type("Move a section", "api")
-  tab.type("Search the docs", "jobs")
-  tab.press("enter")
+  pick_page(tab, "jobs")
   tab.click(css("#map"))
   tab.click(css(".flag:nth-child(2 of .flag)"))
   tab.drag("Visit budget", css("#budget-figure"))

@@ -76,7 +76,7 @@ test "the last five finished requests are kept, newest first" {
   expect requests.finished.map(done => done.at) == [5, 4, 3, 2, 1]
 }
 
-// A slow model of the requests, written from the ticket's words. It watches a world's visits.
+// A slow model of "Recrawls" in README.md. It watches a world's visits.
 data Asked { scope: Scope, size: Size, left: List<Size>, changed: Int = 0 }
 
 // `reasons` has those of the visits since there was last a time when no page waited.

@@ -8,8 +8,8 @@ import ./world { World }
 
 const retiring = Habits { retires_addresses: true }
 
-// A slow model, written from the ticket's words and the README's. It sees only which addresses are
-// visited, and asks the site what they reply. `targets` has where each unfollowed redirect points.
+// A slow model of "Retiring old addresses" in README.md. It sees only which addresses are visited,
+// and asks the site what they reply. `targets` has where each unfollowed redirect points.
 data Model { targets: Map<Text, Text> = Map(), followed: Set<Text> = Set() }
 
 // The old crawler has long since followed each of the sitemap's ancient addresses.

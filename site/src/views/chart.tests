@@ -1,6 +1,8 @@
 import random
 import test_tabs { BoundingBox, BrowserTab, becomes_true, css, role, wait }
-import ../helpers { open_on_a_phone, open_paused, outdated_percent, text_of, twin_after }
+import ../helpers {
+  open_on_a_phone, open_paused, open_wide, outdated_percent, skip_days, text_of, twin_after,
+}
 
 with test_tabs
 
@@ -16,8 +18,7 @@ fn heights_at(tab: BrowserTab, line: Str, x: F64, top: F64) -> List<F64> {
 
 test "each line passes through its crawler's share of a day ago" {
   tab = open_paused()
-  tab.click("Skip a day")
-  tab.click("Skip a day")
+  skip_days(tab, 2)
   twin = twin_after(1)
   expect text_of(tab, ".level") == "0% | 20% | 40%"
   expect text_of(tab, ".day") == "Day 1 | Day 4"
@@ -38,8 +39,7 @@ test "each line passes through its crawler's share of a day ago" {
 
 test "a release is flagged, and its jump shows even while paused" {
   tab = open_paused()
-  tab.click("Skip a day")
-  tab.click("Skip a day")
+  skip_days(tab, 2)
   tab.click("Publish a major release")
   var twin = twin_after(2)
   before = outdated_percent(twin, twin.ours)
@@ -115,10 +115,6 @@ fn flag_words(tab: BrowserTab) -> List<Text> { names_of(tab, ".flag") }
 
 fn budget_words(tab: BrowserTab) -> List<Text> {
   flag_words(tab).filter(words => words.starts_with("Set the budget"))
-}
-
-fn skip_days(tab: BrowserTab, count: Int) {
-  for _ in 0..count { tab.click("Skip a day") }
 }
 
 // The thumb is 16 pixels wide, and its middle runs from 5 to 150.
@@ -213,12 +209,6 @@ test "each flip of a habit has its own flag, which says what it did" {
     "Turned off Weigh by readers · Day 5, 00:00",
     "Turned on Weigh by readers · Day 5, 00:00",
   ]
-}
-
-fn open_wide() -> BrowserTab {
-  tab = open_paused()
-  tab.resize(1440, 900)
-  tab
 }
 
 test "a release and a move at one moment share a label, which names the release" {

@@ -1,5 +1,8 @@
 import test_tabs { css, wait }
-import ../helpers { expect_score, open_paused, outdated_percent, text_of, ticks_a_day, twin_after }
+import ../helpers {
+  expect_score, first_switches, move_section, open_paused, outdated_percent, skip_days, start_over,
+  text_of, ticks_a_day, twin_after,
+}
 
 with test_tabs
 
@@ -23,8 +26,7 @@ test "a moved section's results are old links, until it's moved back" {
   tab = open_paused()
   var twin = twin_after(0)
   before = outdated_percent(twin, twin.ours)
-  tab.type("Move a section", "api")
-  tab.click("Move /api to /reference")
+  move_section(tab, "/api", "/reference")
   twin.move(:api)
   expect tab.is_visible("/api now redirects to /reference.")
   expect tab.texts(css(".section")).has("/reference")
@@ -72,10 +74,7 @@ test "each switch turns off its own habit" {
 
 test "with all four habits off, it's level with the old crawler" {
   tab = open_paused()
-  for label in ["Learn change rates", "Weigh by readers", "Exclude endless families"] {
-    tab.click(label)
-  }
-
+  for label in first_switches { tab.click(label) }
   tab.click("Skip a day")
   expect text_of(tab, "#verdict") == "The two are level."
 }
@@ -89,8 +88,7 @@ test "the widgets run out, and starting over brings back the first settings" {
   expect tab.is_disabled("Every widget is live")
   tab.type("Visit budget", "90")
   tab.click("Weigh by readers")
-  tab.click("Start over")
-  tab.click("Back to day 1")
+  start_over(tab)
   expect tab.value("Visit budget") == "30" and tab.is_checked("Weigh by readers")
   expect tab.is_visible("Add a tag filter")
 }
@@ -105,7 +103,7 @@ test "a new widget's family is announced once, when it's excluded" {
   expect tab.count(css(".toast")) == 0
 
   tab.click("Add a tag filter")
-  for _ in 0..2 { tab.click("Skip a day") }
+  skip_days(tab, 2)
   expect tab.is_visible("The crawler saw through /guides/index?tags=* and excluded it.")
 }
 
@@ -138,7 +136,7 @@ test "changing a setting midway keeps the clock, and all that both crawlers have
 test "no control that acts on the site or the console turns back the clock or the visits" {
   set_time_limit(120s)
   tab = open_paused()
-  for _ in 0..2 { tab.click("Skip a day") }
+  skip_days(tab, 2)
   before = text_of(tab, "#our-visits, #rival-visits")
   for label in [
     "Publish a patch release", "Publish a minor release", "Publish a major release",

@@ -1,5 +1,5 @@
 import test_tabs { BrowserTab, css, wait }
-import ../helpers { open_paused, text_of, twin_after }
+import ../helpers { move_section, open_paused, pick_page, text_of, twin_after }
 import ../rules/treemap
 
 with test_tabs
@@ -26,8 +26,7 @@ test "after a move, the search has the old address until the crawler follows the
   tab = open_paused()
   old_address = text_of(tab, "#indexed .address")
   new_address = old_address.replace("/api/", "/reference/")
-  tab.type("Move a section", "api")
-  tab.click("Move /api to /reference")
+  move_section(tab, "/api", "/reference")
   expect text_of(tab, "#indexed .moved") == old_address
     and text_of(tab, "#actual .address") == new_address
   tab.click("Skip a day")
@@ -77,8 +76,7 @@ expect across_bars(8.0).is_near(2300.0 / 24.0, 1e-9)
 test "the promise counts only the visits that the site allows" {
   tab = open_paused()
   tab.type("Visit budget", "150")
-  tab.type("Search the docs", "get started overview")
-  tab.press("enter")
+  pick_page(tab, "get started overview")
   visits = twin_after(0).ours.crawler.frontier.longest_wait(0) + 1
   expect visits.ceil_div(120 * 24) != visits.ceil_div(150 * 24)
   expect text_of(tab, "#promise").ends_with("{visits.ceil_div(120 * 24)} days on this budget.")
@@ -92,8 +90,7 @@ test "a page that's left until the last day of its promise is fetched on that da
   }) else panic("some page should be left until its second day")
 
   tab = open_paused()
-  tab.type("Search the docs", start.docs.home(page))
-  tab.press("enter")
+  pick_page(tab, start.docs.home(page))
   expect text_of(tab, "#inspector h2") == start.docs.pages[page].title
   tab.click("Edit this page")
   for left in ["2 days", "1 day"] {
@@ -119,8 +116,7 @@ test "the page whose turn is next is promised one visit" {
   page = twin.ours.crawler.index.entries.keys()
       .first_where(id => promise.for_page(twin, id)?.visits == 1)
     else panic("a fair turn is next")
-  tab.type("Search the docs", twin.docs.pages[page].title)
-  tab.press("enter")
+  pick_page(tab, twin.docs.pages[page].title)
   expect text_of(tab, "#promise").ends_with("within 1 visit: 1 day on this budget.")
 }
 
@@ -138,8 +134,7 @@ test "a busy page's guess outlasts a quiet spell" {
   expect text_of(tab, "#rival-share") == "24.1%"
 
   for _ in 0..46 { tab.press("d") }
-  tab.type("Search the docs", "Search buckets")
-  tab.press("enter")
+  pick_page(tab, "Search buckets")
   expect text_of(tab, "#inspector h2") == "Search buckets"
   expect guess_in_hours(tab) is some(..=72)
 }

@@ -1,7 +1,9 @@
 // Reading the chart's past shares.
 import random
 import test_tabs { BrowserTab, css, wait }
-import ../helpers { open_on_a_phone, open_paused, outdated_percent, text_of, twin_after }
+import ../helpers {
+  open_on_a_phone, open_paused, open_wide, outdated_percent, skip_days, twin_after,
+}
 import ../rules/clock
 
 with test_tabs
@@ -112,9 +114,8 @@ fn click_chart(tab: BrowserTab, x: F64) {
 
 test "after a click, the arrow keys step from that spot, even with the mouse off the chart" {
   set_time_limit(120s)
-  tab = open_paused()
-  tab.resize(1440, 900)
-  for _ in 0..6 { tab.click("Skip a day") }
+  tab = open_wide()
+  skip_days(tab, 6)
   click_chart(tab, above(tab, "Day 4"))
   tab.hover(css("#score-title"))
   tab.press("left")

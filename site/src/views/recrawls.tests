@@ -1,5 +1,8 @@
 import test_tabs { BrowserTab, css, role, wait }
-import ../helpers { expect_score, open_on_a_phone, open_paused, text_of, ticks_a_day, twin_after }
+import ../helpers {
+  expect_score, first_switches, open_on_a_phone, open_paused, pick_page, skip_days, start_over,
+  text_of, ticks_a_day, twin_after,
+}
 import ../rules/clock { hour }
 import ../rules/crawler { Reason, no_habits }
 import ../rules/world { World }
@@ -19,20 +22,11 @@ fn recrawl_flags(tab: BrowserTab) -> Int {
   tab.count(css(".flag[aria-label^='Asked for a recrawl']"))
 }
 
-fn skip_days(tab: BrowserTab, count: Int) {
-  for _ in 0..count { tab.click("Skip a day") }
-}
-
 fn play(tab: BrowserTab, time: Duration) {
   tab.set_frame_rate(10)
   tab.click("Play")
   wait(time)
   tab.click("Pause")
-}
-
-fn inspect(tab: BrowserTab, title: Str) {
-  tab.type("Search the docs", title)
-  tab.press("enter")
 }
 
 fn visits_for(world: World, reason: Reason, since: Int) -> Int {
@@ -77,7 +71,7 @@ test "a recrawl of the whole site heals a major release sooner" {
 test "a single page goes ahead of the whole site, and asking tells the crawler nothing" {
   tab = open_paused()
   tab.click("Recrawl the whole site")
-  inspect(tab, "Retired traces")
+  pick_page(tab, "Retired traces")
   tab.click("Edit this page")
   known = text_of(tab, "#inspector dd, #indexed p")
   tab.click("Recrawl this page")
@@ -175,10 +169,7 @@ test "a canceled request just goes, and leaves no trace on the crawl" {
 
 test "with no habits and the largest budget, requests keep to their share and the site's rate" {
   tab = open_paused()
-  for label in ["Learn change rates", "Weigh by readers", "Exclude endless families"] {
-    tab.click(label)
-  }
-
+  for label in first_switches { tab.click(label) }
   tab.type("Visit budget", "150")
   tab.click("Recrawl the whole site")
   play(tab, 2s)
@@ -226,7 +217,7 @@ test "on a phone, a request for each section can be read and canceled" {
 
 test "the lists fit at every width" {
   tab = open_paused()
-  inspect(tab, "Known issues with certificates")
+  pick_page(tab, "Known issues with certificates")
   for label in ["Recrawl this page", "Recrawl the whole site", "Skip a day", "Recrawl this page"] {
     tab.click(label)
   }
@@ -256,7 +247,7 @@ test "the last five finished requests are listed newest first, until Start over"
   tab = open_paused()
   titles = ["traces", "jobs", "logs", "teams", "roles", "quotas"].map(topic => "Retired {topic}")
   for title in titles {
-    inspect(tab, title)
+    pick_page(tab, title)
     tab.click("Recrawl this page")
   }
 
@@ -265,7 +256,6 @@ test "the last five finished requests are listed newest first, until Start over"
   expect finished_requests(tab).map(line => Text(line.cut(':').0)) == titles[1..].reversed()
   expect times_in(tab, "finished")
     == ["24", "22", "14", "12", "04"].map(minutes => "Day 1, 00:{minutes}")
-  tab.click("Start over")
-  tab.click("Back to day 1")
+  start_over(tab)
   expect tab.count(css("#open li, #finished li")) == 0
 }

@@ -1,21 +1,11 @@
-// The ticket's cases for retiring old addresses.
+// Retiring old addresses, as the page shows it.
 import test_tabs { BrowserTab, css, role, wait }
-import ../helpers { open_paused, text_of }
+import ../helpers { first_switches, move_section, open_paused, skip_days, start_over, text_of }
 import ../rules/catalog { Section }
 
 with test_tabs
 
 const switch = "Retire old addresses"
-const other_switches = ["Learn change rates", "Weigh by readers", "Exclude endless families"]
-
-fn skip_days(tab: BrowserTab, count: Int) {
-  for _ in 0..count { tab.click("Skip a day") }
-}
-
-fn move(tab: BrowserTab, section: Section) {
-  tab.type("Move a section", section.name)
-  tab.click("Move {section.folders[0]} to {section.folders[1]}")
-}
 
 // How many of the last day's 720 visits found a redirect, by the counts in the table's filter.
 fn redirects(tab: BrowserTab) -> Int {
@@ -59,7 +49,7 @@ test "a moved section's old addresses are retired, and its pages are listed at t
   set_time_limit(120s)
   tab = open_paused()
   tab.click(switch)
-  move(tab, :api)
+  move_section(tab, "/api", "/reference")
   skip_days(tab, 14)
   expect text_of(tab, "#retired") == "681 addresses retired" and redirects(tab) == 0
   tab.click(role(:tab, "Pages"))
@@ -72,7 +62,7 @@ test "a moved section's old addresses are retired, and its pages are listed at t
 test "redirects that were found while it was off count too" {
   set_time_limit(120s)
   tab = open_paused()
-  move(tab, :api)
+  move_section(tab, "/api", "/reference")
   skip_days(tab, 14)
   expect redirects(tab) == 144
   tab.click(switch)
@@ -84,7 +74,7 @@ test "four weeks after every section has moved, no page has gone ten days withou
   set_time_limit(120s)
   tab = open_paused()
   tab.click(switch)
-  for section in Section.all { move(tab, section) }
+  for section in Section.all { move_section(tab, section.folders[0], section.folders[1]) }
   skip_days(tab, 28)
   expect text_of(tab, "#retired") == "2,528 addresses retired" and redirects(tab) == 0
   tab.click(role(:tab, "Pages"))
@@ -109,13 +99,12 @@ test "it works with the other three off, and Start over turns it off and them on
   set_time_limit(120s)
   tab = open_paused()
   tab.click(switch)
-  for label in other_switches { tab.click(label) }
+  for label in first_switches { tab.click(label) }
   skip_days(tab, 1)
   expect text_of(tab, "#retired") == "120 addresses retired" and redirects(tab) == 0
-  tab.click("Start over")
-  tab.click("Back to day 1")
+  start_over(tab)
   expect not tab.is_checked(switch) and tab.count(css("#retired")) == 0
-  for label in other_switches { expect tab.is_checked(label) }
+  for label in first_switches { expect tab.is_checked(label) }
 }
 
 fn verdicts(tab: BrowserTab, families: [Str]) -> List<Text> {
@@ -130,7 +119,7 @@ test "an endless family whose addresses are all retired says so, until they get 
   tab = open_paused()
   tab.click("Exclude endless families")
   tab.click(switch)
-  move(tab, :changelog)
+  move_section(tab, "/changelog", "/news")
   skip_days(tab, 21)
   families = ["/changelog/index?month=*", "/news/index?month=*"]
   expect text_of(tab, "#retired") == "681 addresses retired"
@@ -146,7 +135,7 @@ test "a family of real pages is retired when they move, and kept again when they
   set_time_limit(120s)
   tab = open_paused()
   tab.click(switch)
-  move(tab, :errors)
+  move_section(tab, "/errors", "/problems")
   skip_days(tab, 14)
   families = ["/errors/show?code=*", "/problems/show?code=*"]
   expect verdicts(tab, families) == ["Retired", "Kept: these are real pages"]

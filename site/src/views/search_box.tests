@@ -1,5 +1,5 @@
 import test_tabs { css }
-import ../helpers { is_outdated, open_paused, text_of, twin_after }
+import ../helpers { is_outdated, move_section, open_paused, skip_days, text_of, twin_after }
 
 with test_tabs
 
@@ -44,10 +44,9 @@ test "a search that finds nothing says so" {
 test "a page is found by its own title, even if others that are read more have those words" {
   set_time_limit(120s)
   tab = open_paused()
-  tab.type("Move a section", "cli")
-  tab.click("Move /cli to /terminal")
+  move_section(tab, "/cli", "/terminal")
   tab.type("Visit budget", "120")
-  for _ in 0..2 { tab.click("Skip a day") }
+  skip_days(tab, 2)
   tab.type("Search the docs", "halyard tokens rm")
   expect tab.texts(css(".result strong")).has("halyard tokens rm")
   tab.press("enter")

@@ -1,5 +1,5 @@
 import test_tabs { BrowserTab, TestColor, css, wait }
-import ../helpers { is_outdated, open_paused, outdated_percent, text_of, twin_after }
+import ../helpers { is_outdated, open_paused, outdated_percent, skip_days, text_of, twin_after }
 import ../rules/world { World }
 
 with test_tabs
@@ -107,7 +107,7 @@ test "each section's label is on its own part of the map" {
 test "the latest visit has a ring, on its own crawler's map alone" {
   // The first two days happen to end with a redirect, which has no tile.
   tab = open_paused()
-  for _ in 0..3 { tab.click("Skip a day") }
+  skip_days(tab, 3)
   twin = twin_after(3)
   tile =
     treemap.lay_out(twin.docs.pages).tiles[twin.ours.log.last()?.page else panic("it found a page")]

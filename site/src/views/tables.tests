@@ -1,5 +1,5 @@
 import test_tabs { BrowserTab, css, role, wait }
-import ../helpers { is_outdated, open_paused, text_of, ticks_a_day, twin_after }
+import ../helpers { is_outdated, move_section, open_paused, text_of, ticks_a_day, twin_after }
 import ../rules/catalog { Section }
 import ../rules/crawl { Crawl, Visit }
 
@@ -108,8 +108,7 @@ test "a table keeps up while time runs, and is exact again when it stops" {
 
 test "the visits that a moved section's redirects cost are counted as that section's" {
   tab = open_paused()
-  tab.type("Move a section", "api")
-  tab.click("Move /api to /reference")
+  move_section(tab, "/api", "/reference")
   tab.click("Skip a day")
   expect row(tab, 3)[..2] == ["API reference", "/reference"]
   expect row(tab, 3)[4] == "64.0%"
