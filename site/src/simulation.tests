@@ -14,6 +14,7 @@ fn open_on_day_3() -> BrowserTab {
   tab = open_paused()
   tab.type("Visit budget", "60")
   skip_days(tab, 2)
+  expect text_of(tab, "#clock") == "Day 3, 00:00"
   tab
 }
 
@@ -31,25 +32,38 @@ test "choosing a table, and then canceling Start over, leaves the world as it wa
 }
 
 // Works each control that Tab stops at, by the pointer and the keys, until it comes to `last`.
-// Escape closes whatever that opens.
-fn work_controls(tab: BrowserTab, last: Str) {
+// Escape closes whatever that opens. Returns the controls' names.
+fn work_controls(tab: BrowserTab, last: Str) -> List<Text> {
   before = progress(tab)
+  var worked = List<Text>()
   while tab.count(css(":is({last}):focus")) == 0 {
     tab.press("tab")
     if tab.is_focused(role(:button, "Skip a day")) { continue }
+    worked.push(tab.name_of(css(":focus")))
 
     // Flags that share a moment lie on top of each other, so a click may not reach one.
     if tab.count(css(".flag:focus")) == 0 { tab.click(css(":focus")) }
+    expect progress(tab) == before
     for key in ["escape", "enter", "escape", "right", "left"] { tab.press(key) }
     expect progress(tab) == before
   }
+
+  worked
 }
 
 test "no control above the tables turns back the clock or forgets a visit" {
   set_time_limit(120s)
   tab = open_on_day_3()
   tab.click(css("h1"))
-  work_controls(tab, "[aria-label=Records] [role=tab]")
+  worked = work_controls(tab, "[aria-label=Records] [role=tab]")
+
+  // A control that Tab no longer stopped at would go untested. Play is Pause once it's clicked.
+  for name in [
+    "Publish a patch release", "Publish a minor release", "Publish a major release",
+    "Move /guides to /learn", "Add a tag filter", "Edit this page", "Slow", "Fast", "Play",
+  ] {
+    expect worked.has(name)
+  }
 }
 
 test "no control of a table turns back the clock or forgets a visit" {
@@ -58,7 +72,8 @@ test "no control of a table turns back the clock or forgets a visit" {
   before = progress(tab)
   for book in tab.texts(css("[aria-label=Records] [role=tab]")) {
     tab.click(role(:tab, book))
-    work_controls(tab, if book == "Pages" { "tbody button" } else { "thead th:last-child button" })
+    last = if book == "Pages" { "tbody button" } else { "thead th:last-child button" }
+    _ = work_controls(tab, last)
   }
 
   expect progress(tab) == before
@@ -71,6 +86,7 @@ test "no tab turns back the clock or forgets a visit" {
 
   // The second round comes back to those that were chosen at first.
   names = tab.texts(role(:tab))
+  expect names.has("Old crawler")
   for name in names + names {
     tab.click(role(:tab, name))
     expect progress(tab) == before

@@ -131,20 +131,3 @@ test "changing a setting midway keeps the clock, and all that both crawlers have
   twin.advance(ticks_a_day)
   expect_score(tab, twin)
 }
-
-// No claim can stop a handler from putting a fresh or an earlier world in the running one's place.
-test "no control that acts on the site or the console turns back the clock or the visits" {
-  set_time_limit(120s)
-  tab = open_paused()
-  skip_days(tab, 2)
-  before = text_of(tab, "#our-visits, #rival-visits")
-  for label in [
-    "Publish a patch release", "Publish a minor release", "Publish a major release",
-    "Move /guides to /learn", "Add a tag filter", "Edit this page", "Slow", "Fast", "Old crawler",
-    "Play", "Pause",
-  ] {
-    tab.click(label)
-    expect text_of(tab, "#clock") == "Day 3, 00:00"
-    expect text_of(tab, "#our-visits, #rival-visits") == before
-  }
-}

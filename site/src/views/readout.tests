@@ -1,9 +1,7 @@
 // Reading the chart's past shares.
 import random
 import test_tabs { BrowserTab, css, wait }
-import ../helpers {
-  open_on_a_phone, open_paused, open_wide, outdated_percent, skip_days, twin_after,
-}
+import ../helpers { open_on_a_phone, open_paused, open_wide, outdated_percent, skip_days, twin_after }
 import ../rules/clock
 
 with test_tabs

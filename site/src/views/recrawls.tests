@@ -1,8 +1,5 @@
 import test_tabs { BrowserTab, css, role, wait }
-import ../helpers {
-  expect_score, first_switches, open_on_a_phone, open_paused, pick_page, skip_days, start_over,
-  text_of, ticks_a_day, twin_after,
-}
+import ../helpers { expect_score, first_switches, open_on_a_phone, open_paused, pick_page, skip_days, start_over, text_of, ticks_a_day, twin_after }
 import ../rules/clock { hour }
 import ../rules/crawler { Reason, no_habits }
 import ../rules/world { World }
