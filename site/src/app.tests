@@ -1,5 +1,7 @@
 import test_tabs { css, open_blank_tab, open_tab, role, wait }
-import ./helpers { expect_score, open_paused, outdated_searches, text_of, twin_after }
+import ./helpers {
+  expect_score, open_paused, outdated_searches, shares, skip_days, start_over, text_of, twin_after,
+}
 
 with test_tabs
 
@@ -17,6 +19,22 @@ test "the crawlers start level, and a day later ours is ahead" {
   expect_score(tab, twin)
   spared = outdated_searches(twin, twin.rival) - outdated_searches(twin, twin.ours)
   expect text_of(tab, "#verdict") == "{spared.with_commas()} fewer bad results a day."
+}
+
+test "the example in README.md runs as shown" {
+  set_time_limit(120s)
+  tab = open_tab("/")
+  tab.resize(1440, 900)
+  tab.set_frame_rate(10)
+  wait(3s)
+  tab.click("Pause")
+  start_over(tab)
+  skip_days(tab, 7)
+  expect shares(tab) == "10.2% | 25.2%"
+  tab.click("Publish a major release")
+  expect shares(tab) == "57.1% | 64.7%"
+  tab.click("Skip a day")
+  expect shares(tab) == "26.5% | 55.1%"
 }
 
 test "time runs at the chosen speed, and stops while paused" {

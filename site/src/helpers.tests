@@ -1,5 +1,5 @@
 // Page tests keep a twin of the page's world, and work out from it what the page should show.
-import test_tabs { BrowserTab, css, open_blank_tab, open_tab }
+import test_tabs { BrowserTab, css, open_blank_tab, open_tab, role }
 import ./rules/catalog { Section }
 import ./rules/crawl { Crawl }
 import ./rules/world { World }
@@ -59,6 +59,22 @@ pub fn twin_after(days: Int) -> World {
 }
 
 pub fn text_of(tab: BrowserTab, selector: Str) -> Text { tab.texts(css(selector)).join(" | ") }
+
+// Ours comes first, and then the old crawler's.
+pub fn shares(tab: BrowserTab) -> Text { text_of(tab, "#our-share, #rival-share") }
+
+// The counts that the Visits table's filter gives for each value in a column.
+pub fn visit_counts(tab: BrowserTab, column: Str) -> Map<Text, Int> {
+  tab.click(role(:tab, "Visits"))
+  tab.click("Filter by {column}")
+  counts = Map.of(tab.texts(css("[aria-label=Records] label:has([type=checkbox])")), line => {
+    at = line.bytes.find_where(byte => byte.is_digit()) else line.size
+    (Text(line[..at].trim()), line[at..].to_int() else 0)
+  })
+
+  tab.press("escape")
+  counts
+}
 
 // This asks the site itself about the page's entry, and shares no code with the console's tally.
 pub fn is_outdated(world: World, crawl: Crawl, page: Size) -> Bool {

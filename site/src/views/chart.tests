@@ -1,6 +1,8 @@
 import random
 import test_tabs { BoundingBox, BrowserTab, becomes_true, css, role, wait }
-import ../helpers { open_on_a_phone, open_paused, open_wide, outdated_percent, skip_days, text_of, twin_after }
+import ../helpers {
+  open_on_a_phone, open_paused, open_wide, outdated_percent, shares, skip_days, text_of, twin_after,
+}
 
 with test_tabs
 

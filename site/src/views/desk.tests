@@ -1,7 +1,7 @@
 import test_tabs { css, wait }
 import ../helpers {
-  expect_score, first_switches, move_section, open_paused, outdated_percent, skip_days, start_over,
-  text_of, ticks_a_day, twin_after,
+  expect_score, first_switches, move_section, open_paused, open_wide, outdated_percent, skip_days,
+  start_over, text_of, ticks_a_day, twin_after,
 }
 
 with test_tabs
@@ -54,6 +54,25 @@ test "the budget is spent in full, but never past the site's limit" {
     .is_near(tab.bounding_box(css(".gauge")).width * 115.0 / 145.0, 1.0)
   expect text_of(tab, "#rate")
     == "120 visits in the last hour. The site allows only 120, so the rest go unspent."
+}
+
+test "the four switches come in order, each with its hint" {
+  tab = open_wide()
+  switches = [
+    ("Learn change rates", "Return sooner to pages that keep changing, or have moved."),
+    ("Weigh by readers", "Guard the pages that most searches end at."),
+    ("Exclude endless families", "Give up on addresses that only show duplicates."),
+    ("Retire old addresses", "Stop going back to addresses that redirect."),
+  ]
+  expect tab.texts(css(".habit")) == switches.map(((label, hint)) => "{label} {hint}")
+}
+
+test "the section to move and the section to recrawl are chosen apart" {
+  tab = open_wide()
+  tab.type("Section to recrawl", "errors")
+  expect tab.is_visible("Move /guides to /learn")
+  tab.type("Move a section", "sdks")
+  expect tab.is_visible("Move /sdks to /libraries") and tab.is_visible("Recrawl Errors")
 }
 
 test "each switch turns off its own habit" {

@@ -1,7 +1,9 @@
 // Reading the chart's past shares.
 import random
 import test_tabs { BrowserTab, css, wait }
-import ../helpers { open_on_a_phone, open_paused, open_wide, outdated_percent, skip_days, twin_after }
+import ../helpers {
+  open_on_a_phone, open_paused, open_wide, outdated_percent, shares, skip_days, twin_after,
+}
 import ../rules/clock
 
 with test_tabs
@@ -175,4 +177,29 @@ test "Tab reads the present, even after a drag from elsewhere was let go on the 
   tab.focus("How it works")
   tab.press("tab")
   expect readout(tab) is ["Day 1, 00:00", _, _]
+}
+
+test "the arrow keys read the chart from a flag, and the reading goes whenever the focus moves" {
+  set_time_limit(120s)
+  tab = open_wide()
+  skip_days(tab, 6)
+  for _ in 0..3 { tab.press("tab") }
+  expect readout(tab) == ["Day 7, 00:00", "Yours 9.2%", "Old 22.1%"]
+  tab.press("tab")
+  expect readout(tab).is_empty()
+  tab.press("left")
+  expect readout(tab) == ["Day 6, 23:00", "Yours 9.0%", "Old 22.8%"]
+  expect tab.is_focused(css(".flag", text: "Takeover"))
+  tab.press("tab")
+  expect readout(tab).is_empty()
+}
+
+test "the arrow keys step from a tapped reading, which a tap elsewhere still clears" {
+  set_time_limit(120s)
+  tab = phone_on_day_7()
+  tap_chart(tab, above(tab, "Day 4"))
+  tab.press("left")
+  expect readout(tab) == ["Day 3, 23:00", "Yours 12.4%", "Old 25.8%"]
+  tab.tap(css("#score-title"))
+  expect readout(tab).is_empty()
 }

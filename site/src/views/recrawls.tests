@@ -1,5 +1,8 @@
 import test_tabs { BrowserTab, css, role, wait }
-import ../helpers { expect_score, first_switches, open_on_a_phone, open_paused, pick_page, skip_days, start_over, text_of, ticks_a_day, twin_after }
+import ../helpers {
+  expect_score, first_switches, open_on_a_phone, open_paused, pick_page, shares, skip_days,
+  start_over, text_of, ticks_a_day, twin_after,
+}
 import ../rules/clock { hour }
 import ../rules/crawler { Reason, no_habits }
 import ../rules/world { World }
@@ -51,7 +54,7 @@ test "a recrawl of the whole site heals a major release sooner" {
     == "Asked for a recrawl of the whole site · Day 8, 00:00"
 
   skip_days(tab, 1)
-  expect text_of(tab, "#our-share, #rival-share") == "19.7% | 55.1%"
+  expect shares(tab) == "19.7% | 55.1%"
   var twin = twin_after(7)
   _ = twin.publish(:major)
   twin.ask(:site)
@@ -161,7 +164,7 @@ test "a canceled request just goes, and leaves no trace on the crawl" {
   skip_days(tab, 1)
   expect tab.count(css("#open li, #finished li")) == 0 and tab.count(css(".flag")) == 3
   expect requested_in_table(tab).is_empty()
-  expect text_of(tab, "#our-share, #rival-share") == "10.4% | 29.8%"
+  expect shares(tab) == "10.4% | 29.8%"
 }
 
 test "with no habits and the largest budget, requests keep to their share and the site's rate" {

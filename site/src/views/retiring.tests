@@ -1,22 +1,18 @@
 // Retiring old addresses, as the page shows it.
 import test_tabs { BrowserTab, css, role, wait }
-import ../helpers { first_switches, move_section, open_paused, skip_days, start_over, text_of }
+import ../helpers {
+  first_switches, move_section, open_paused, open_wide, shares, skip_days, start_over, text_of,
+  visit_counts,
+}
 import ../rules/catalog { Section }
 
 with test_tabs
 
 const switch = "Retire old addresses"
 
-// How many of the last day's 720 visits found a redirect, by the counts in the table's filter.
+// How many of the last day's 720 visits found a redirect.
 fn redirects(tab: BrowserTab) -> Int {
-  tab.click(role(:tab, "Visits"))
-  tab.click("Filter by Found")
-  counts = Map.of(tab.texts(css("[aria-label=Records] label:has([type=checkbox])")), line => {
-    at = line.bytes.find_where(byte => byte.is_digit()) else line.size
-    (Text(line[..at].trim()), line[at..].to_int() else 0)
-  })
-
-  tab.press("escape")
+  counts = visit_counts(tab, "Found")
   expect counts.values().sum() == 720 and counts.has("No change")
   counts.get("Redirect") else 0
 }
@@ -30,7 +26,7 @@ test "it's off at first, and the first day goes as it always has" {
   expect tab.is_visible("Stop going back to addresses that redirect.")
   expect tab.is_visible("With all four off, it behaves like the old crawler.")
   skip_days(tab, 1)
-  expect text_of(tab, "#our-share, #rival-share") == "10.4% | 29.8%"
+  expect shares(tab) == "10.4% | 29.8%"
   expect redirects(tab) == 9
 }
 
@@ -143,4 +139,46 @@ test "a family of real pages is retired when they move, and kept again when they
   tab.click("Move /faults to /errors")
   skip_days(tab, 14)
   expect verdicts(tab, families) == ["Kept: these are real pages", "Retired"]
+}
+
+test "a family that's under watch when its section moves stays so, until it's retired" {
+  set_time_limit(120s)
+  tab = open_wide()
+  for label in ["Learn change rates", "Weigh by readers"] { tab.click(label) }
+  watched: List<Text> = ["/start/index?session=*", "Under watch", "30", "5"]
+  tab.click(role(:tab, "Address families"))
+  skip_days(tab, 7)
+  expect tab.texts(css("tbody tr:nth-child(4) :is(th, td)"))[..4] == watched
+  move_section(tab, "/start", "/welcome")
+  skip_days(tab, 7)
+  expect tab.texts(css("tbody tr:nth-child(4) :is(th, td)"))[..4] == watched
+
+  tab.click(switch)
+  expect verdicts(tab, ["/start/index?session=*", "/welcome/index?session=*"])
+    == ["Retired", "Under watch"]
+  expect text_of(tab, "#retired") == "271 addresses retired"
+}
+
+test "a section moves all the way round while the whole site is recrawled, and that's canceled" {
+  set_time_limit(120s)
+  tab = open_wide()
+  tab.click(switch)
+  move_section(tab, "/api", "/reference")
+  tab.click("Recrawl the whole site")
+  skip_days(tab, 1)
+  expect shares(tab) == "16.3% | 45.8%" and text_of(tab, "#retired") == "258 addresses retired"
+  expect text_of(tab, "#open li p")
+    == "Whole site: 538 of 2,408 fetched, 236 had changed | Done by Day 9, 22:54"
+
+  move_section(tab, "/reference", "/rest")
+  skip_days(tab, 1)
+  expect shares(tab) == "16.4% | 37.4%" and text_of(tab, "#retired") == "426 addresses retired"
+  expect text_of(tab, "#open li p")
+    == "Whole site: 932 of 2,408 fetched, 379 had changed | Done by Day 9, 09:34"
+
+  tab.click("Cancel the recrawl of the whole site")
+  move_section(tab, "/rest", "/api")
+  skip_days(tab, 2)
+  expect shares(tab) == "9.9% | 34.3%" and text_of(tab, "#retired") == "426 addresses retired"
+  expect text_of(tab, "#our-visits span") == "283 fixes | 437 unchanged | 0 detours"
 }

@@ -1,5 +1,7 @@
 import test_tabs { BrowserTab, css, role, wait }
-import ../helpers { is_outdated, move_section, open_paused, text_of, ticks_a_day, twin_after }
+import ../helpers {
+  is_outdated, move_section, open_paused, open_wide, text_of, ticks_a_day, twin_after, visit_counts,
+}
 import ../rules/catalog { Section }
 import ../rules/crawl { Crawl, Visit }
 
@@ -112,4 +114,23 @@ test "the visits that a moved section's redirects cost are counted as that secti
   tab.click("Skip a day")
   expect row(tab, 3)[..2] == ["API reference", "/reference"]
   expect row(tab, 3)[4] == "64.0%"
+}
+
+test "the filters count a day's visits by why they were made, and by what they found" {
+  set_time_limit(120s)
+  tab = open_wide()
+  for label in ["Add a tag filter", "Move /guides to /learn", "Recrawl Guides", "Skip a day"] {
+    tab.click(label)
+  }
+
+  expect visit_counts(tab, "Why").map((reason, count) => "{count} {reason}") == [
+    "147 Following a redirect",
+    "129 Most worth a look",
+    "12 Never tried",
+    "288 Requested",
+    "144 Waited longest",
+  ]
+  expect visit_counts(tab, "Found").map((finding, count) => "{count} {finding}")
+    == ["138 Changed", "12 Duplicate", "212 New address", "66 No change", "292 Redirect"]
+  expect text_of(tab, "#open li p:first-child") == "Guides: 283 of 401 fetched, 283 had changed"
 }
