@@ -2,10 +2,10 @@
 import widgets/toasts
 import ./rules/catalog { Section }
 import ./rules/clock { day, hour, minute, tick }
-import ./rules/crawler { Habits }
 import ./rules/deadline
 import ./rules/docs { Release }
 import ./rules/freshness
+import ./rules/habits { Habit }
 import ./rules/pacer { Budget }
 import ./rules/requests { Scope }
 import ./rules/treemap
@@ -74,7 +74,7 @@ fn advance(ticks: Int) {
 }
 
 fn excluded_families() -> List<Text> {
-  if not @world.habits.excludes_families { return [] }
+  if not @world.habits.has(:excludes_families) { return [] }
   @world.ours.crawler.frontier.families
     .filter(family => family.is_endless())
     .map(family => family.name)
@@ -111,7 +111,9 @@ pub fn set_budget(budget: Budget, continues_drag: Bool) {
   @world.set_budget(budget, continues_drag: continues_drag)
 }
 
-pub fn set_habits(habits: Habits) { @world.set_habits(habits) }
+pub fn switch_habit(habit: Habit, is_on: Bool) {
+  @world.set_habits(@world.habits.switched(habit, is_on))
+}
 
 pub fn ask(scope: Scope) {
   @world.ask(scope)

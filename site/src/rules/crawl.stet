@@ -1,7 +1,8 @@
 // A crawler at work on the site. This is the only place where the two meet.
 import ./clock { day, tick }
-import ./crawler { Choice, Crawler, Finding, Habits, Reason }
+import ./crawler { Choice, Crawler, Finding, Reason }
 import ./docs { Docs }
+import ./habits { Habits }
 import ./pacer { Budget, Pacer, spendable, visit_cost }
 import ./requests { Fetch, Requests, no_requests }
 import ./rota { fair_every, request_turns }
@@ -226,7 +227,7 @@ pub fn Crawl.advance(
 
   // No visit goes to an address while it's retired.
   claim every Docs.fetch(_, address) returned _ {
-    not (habits.retires_addresses and old @crawler.frontier.is_spent(address))
+    not (habits.has(:retires_addresses) and old @crawler.frontier.is_spent(address))
   }
 
   // What's known of redirects comes from the replies alone.

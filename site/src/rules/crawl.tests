@@ -1,10 +1,11 @@
 import ./catalog { Section }
 import ./clock { hour }
 import ./docs { Release }
+import ./habits { first_habits }
 
 fn run(edit crawl: Crawl, docs: Docs, from: Int, to: Int, budget: Budget = 60) {
   for step in from / tick + 1..=to / tick {
-    _ = crawl.advance(docs, step * tick, budget, Habits {})
+    _ = crawl.advance(docs, step * tick, budget, first_habits)
   }
 }
 
@@ -34,8 +35,8 @@ test "a secret edit has no effect on the crawler until it fetches that page" {
   var twin = copy crawl, now = day
   while crawl.crawler == twin.crawler and now < 2 * day {
     now += tick
-    _ = crawl.advance(docs, now, 60, Habits {})
-    _ = twin.advance(edited, now, 60, Habits {})
+    _ = crawl.advance(docs, now, 60, first_habits)
+    _ = twin.advance(edited, now, 60, first_habits)
   }
 
   expect twin.log.last() is some(visit)
@@ -52,8 +53,8 @@ fn expect_secret_kept(change: fn(edit Docs)) {
   change(edit changed)
   for now in 6 * hour + tick..=12 * hour by tick {
     var twin = copy crawl
-    _ = crawl.advance(docs, now, 120, Habits {})
-    _ = twin.advance(changed, now, 120, Habits {})
+    _ = crawl.advance(docs, now, 120, first_habits)
+    _ = twin.advance(changed, now, 120, first_habits)
     asked = crawl.fetched_at(now)
     expect twin.fetched_at(now) == asked
     if asked is some(address) and changed.fetch(address) != docs.fetch(address) {

@@ -2,41 +2,11 @@
 import ./belief
 import ./clock
 import ./frontier { Frontier }
+import ./habits { Habits }
 import ./index { Index }
 import ./requests { Requests, no_requests }
 import ./rota { request_turns }
 import ./web { Fetched, Reply }
-
-// With every habit off, it goes round all of its addresses in order.
-pub data Habits {
-  learns_rates: Bool = true,
-  weighs_readers: Bool = true,
-  excludes_families: Bool = true,
-  retires_addresses: Bool = false,
-}
-
-pub table Habit     | label: Str {
-  learns_rates      | "Learn change rates"
-  weighs_readers    | "Weigh by readers"
-  excludes_families | "Exclude endless families"
-  retires_addresses | "Retire old addresses"
-}
-
-pub fn Habits.has(self, habit: Habit) -> Bool {
-  match habit {
-    :learns_rates => @learns_rates
-    :weighs_readers => @weighs_readers
-    :excludes_families => @excludes_families
-    :retires_addresses => @retires_addresses
-  }
-}
-
-pub const no_habits = Habits {
-  learns_rates: false,
-  weighs_readers: false,
-  excludes_families: false,
-  retires_addresses: false,
-}
 
 // At most one turn in this many goes to an address just because it has never been tried.
 const explore_every = 4
@@ -153,7 +123,7 @@ fn Crawler.favorite(self, now: Int, habits: Habits, requests: Requests) -> Choic
     return Choice { id: try @frontier.id_of(address), reason: :redirected }
   }
 
-  if not habits.learns_rates and not habits.weighs_readers { return none }
+  if not habits.has(:learns_rates) and not habits.has(:weighs_readers) { return none }
   if @turns % explore_every == 0
       and @frontier.first_unvisited(habits) is some(id)
       and not @forwarded.any((_, address) => address == @frontier.known[id].address) {
@@ -167,10 +137,13 @@ fn Crawler.favorite(self, now: Int, habits: Habits, requests: Requests) -> Choic
 fn Crawler.most_promising(self, now: Int, habits: Habits) -> Size? {
   var best: Size? = none, best_worth = 0.0
   for page, entry in @index.entries {
-    searches = if habits.weighs_readers { @searches[page] } else { 1.0 }
-    rate = if habits.learns_rates { entry.belief.rate } else { belief.usual_rate }
+    searches = if habits.has(:weighs_readers) { @searches[page] } else { 1.0 }
+    rate = if habits.has(:learns_rates) { entry.belief.rate } else { belief.usual_rate }
     var worth = belief.worth_of_visit(searches, rate, clock.in_days(now - entry.fetched_at))
-    if habits.learns_rates and @likely_moved.has(page) { worth += searches * days_saved_by_a_move }
+    if habits.has(:learns_rates) and @likely_moved.has(page) {
+      worth += searches * days_saved_by_a_move
+    }
+
     if worth > best_worth and not @forwarded.has(page) { (best, best_worth) = (page, worth) }
   }
 

@@ -1,4 +1,5 @@
 import ./clock { day, hour }
+import ./habits { first_habits, no_habits }
 import ./web { Revision }
 
 fn page(id: Size, home: Str, edits: Int = 0) -> Reply {
@@ -18,14 +19,17 @@ fn busy_and_quiet(busy_searches: F64, quiet_searches: F64) -> Crawler {
 
 test "it prefers the page that changes, unless the other has far more readers" {
   now = 10 * day + 6 * hour
-  expect busy_and_quiet(10.0, 20.0).most_promising(now, Habits {}) == 0
-  expect busy_and_quiet(10.0, 9000.0).most_promising(now, Habits {}) == 1
+  expect busy_and_quiet(10.0, 20.0).most_promising(now, first_habits) == 0
+  expect busy_and_quiet(10.0, 9000.0).most_promising(now, first_habits) == 1
 }
 
 test "a habit that's off has no say" {
   now = 10 * day + 6 * hour
-  expect busy_and_quiet(10.0, 20.0).most_promising(now, Habits { learns_rates: false }) == 1
-  expect busy_and_quiet(10.0, 9000.0).most_promising(now, Habits { weighs_readers: false }) == 0
+  expect busy_and_quiet(10.0, 20.0).most_promising(now, first_habits.switched(:learns_rates, false))
+    == 1
+  expect busy_and_quiet(10.0, 9000.0)
+      .most_promising(now, first_habits.switched(:weighs_readers, false))
+    == 0
 }
 
 test "a redirect is followed next, and moves the entry only once its target is fetched" {
@@ -51,7 +55,7 @@ test "a page that's reached by another address is a duplicate, and adds no entry
 test "a missing page adds no entry, and a crawler with no addresses has nothing to choose" {
   var crawler = Crawler(["/gone"], []), empty = Crawler([], [])
   expect crawler.record(0, :missing, 0) == :missing and crawler.index.entries.is_empty()
-  expect empty.choose(0, Habits {}) is none
+  expect empty.choose(0, first_habits) is none
 }
 
 test "when one page has moved, its neighbors are suspected until each has been fetched" {
@@ -62,8 +66,8 @@ test "when one page has moved, its neighbors are suspected until each has been f
   _ = crawler.record(3, page(0, "/rest/a"), 0)
   expect [0, 1, 2].map(id => crawler.suspicion(id, 0)) == [0.0, 1.0, 0.0]
   expect crawler.index.entries[1].address == "/api/b"
-  expect crawler.most_promising(hour, Habits {}) == 1
-  expect crawler.most_promising(hour, Habits { learns_rates: false }) == 2
+  expect crawler.most_promising(hour, first_habits) == 1
+  expect crawler.most_promising(hour, first_habits.switched(:learns_rates, false)) == 2
 
   _ = crawler.record(1, page(1, "/api/b"), hour)
   expect crawler.likely_moved.is_empty()

@@ -1,5 +1,5 @@
 import ./clock { hour }
-import ./crawler { no_habits }
+import ./habits { no_habits }
 import ./helpers { Step, run, take_step }
 import ./pacer { Budget }
 import ./requests { Scope }

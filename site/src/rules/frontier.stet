@@ -1,6 +1,6 @@
 // The addresses that a crawler knows, the families that they fall into, and the rota among them.
 // An address is never forgotten, and its id is its place in the list.
-import ./crawler { Habits }
+import ./habits { Habits }
 import ./rota { Rota, Turn }
 import ./web
 
@@ -68,8 +68,8 @@ pub fn Frontier.is_open(self, id: Int, habits: Habits) -> Bool {
 // The rota's claims only cover a question that never panics, whatever lists it's asked of. So this
 // and `take_turn` use `get`, though in a Frontier it can't miss.
 fn is_open_among(known: Known, families: [Family], habits: Habits) -> Bool {
-  if habits.retires_addresses and known.redirect == :spent { return false }
-  not (habits.excludes_families
+  if habits.has(:retires_addresses) and known.redirect == :spent { return false }
+  not (habits.has(:excludes_families)
     and known.family is some(index)
     and families.get(index) is some(family)
     and family.is_endless())
@@ -86,7 +86,7 @@ pub proof fn protected_is_open(frontier: Frontier, address: Str, habits: Habits)
   claim frontier.id_of(address) is some(id)
     and frontier.known[id].address == address
     and (frontier.is_open(id, habits)
-      or habits.retires_addresses and frontier.known[id].redirect == :spent)
+      or habits.has(:retires_addresses) and frontier.known[id].redirect == :spent)
 }
 
 pub spec fn Frontier.redirect_of(self, id: Int) -> Redirect? { @known.get(id)?.redirect }
@@ -109,8 +109,8 @@ pub spec fn Frontier.cleared_redirect(self, before: Frontier, home: Str) -> Bool
 // An address is only ever closed because it's retired, or its family has been judged endless.
 pub proof fn closed_for_a_reason(frontier: Frontier, id: Size, habits: Habits) {
   require id < frontier.known.size and not frontier.is_open(id, habits)
-  claim habits.retires_addresses and frontier.known[id].redirect == :spent
-    or habits.excludes_families
+  claim habits.has(:retires_addresses) and frontier.known[id].redirect == :spent
+    or habits.has(:excludes_families)
       and frontier.known[id].family is some(family)
       and frontier.families[family].duplicates >= 12
 }

@@ -1,3 +1,5 @@
+import ./habits { first_habits }
+
 fn with_duplicates(count: Int) -> Frontier {
   var frontier = Frontier()
   _ = frontier.add("/news")
@@ -12,10 +14,10 @@ test "an address is known once" {
 }
 
 test "the twelfth duplicate closes a family, but not the page that it copies" {
-  expect with_duplicates(11).is_open(1, Habits {})
+  expect with_duplicates(11).is_open(1, first_habits)
   frontier = with_duplicates(12)
-  expect not frontier.is_open(1, Habits {}) and frontier.is_open(0, Habits {})
-  expect frontier.is_open(1, Habits { excludes_families: false })
+  expect not frontier.is_open(1, first_habits) and frontier.is_open(0, first_habits)
+  expect frontier.is_open(1, first_habits.switched(:excludes_families, false))
 }
 
 test "one address that's fetched again and again is one duplicate" {
@@ -27,15 +29,15 @@ test "one address that's fetched again and again is one duplicate" {
 test "a family opens again if a page turns out to live in it" {
   var frontier = with_duplicates(30)
   _ = frontier.add_home("/news?month=99")
-  expect frontier.is_open(1, Habits {})
+  expect frontier.is_open(1, first_habits)
 }
 
 test "an excluded address gets no turn, and isn't offered as unvisited" {
   var frontier = with_duplicates(12)
-  expect frontier.take_turn(none, Habits {}, 0)?.id == 0
-  expect frontier.take_turn(3, Habits {}, 30)?.id == 0
-  expect frontier.first_unvisited(Habits {}) is none
-    and frontier.first_unvisited(Habits { excludes_families: false }) == 1
+  expect frontier.take_turn(none, first_habits, 0)?.id == 0
+  expect frontier.take_turn(3, first_habits, 30)?.id == 0
+  expect frontier.first_unvisited(first_habits) is none
+    and frontier.first_unvisited(first_habits.switched(:excludes_families, false)) == 1
 }
 
 test "links stop being followed into a full family, but a page's own address is always taken" {

@@ -1,8 +1,8 @@
 // All that the maintainer can do to a world, for tests that generate it.
 import ./catalog { Section }
 import ./clock { hour, tick }
-import ./crawler { Habits }
 import ./docs { Release }
+import ./habits { Habits }
 import ./pacer { Budget }
 import ./requests { Scope }
 import ./world { World }

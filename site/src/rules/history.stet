@@ -1,8 +1,8 @@
 // What the chart remembers: the outdated shares of the last two weeks, and what was done in them.
 import ./catalog { Section }
 import ./clock { day, hour }
-import ./crawler { Habit }
 import ./docs { Widget }
+import ./habits { Habit }
 
 pub const length = 14 * day
 

@@ -1,6 +1,6 @@
 import ./catalog { Section }
-import ./crawler { Habits }
 import ./docs { Release }
+import ./habits { first_habits }
 import ./helpers { Step, run, take_step }
 import ./pacer { Budget }
 
@@ -30,7 +30,7 @@ fn expect_kept(edit world: World, meddle: fn(edit World)) -> Int {
     var served: List<Text> = [address]
     for page, id in leaving {
       known = world.ours.crawler.frontier.known[id]
-      if not world.habits.retires_addresses or known.redirect != :spent { continue }
+      if not world.habits.has(:retires_addresses) or known.redirect != :spent { continue }
       expect world.ours.crawler.index.entries[page].fetched_at > start
       served.push(known.address)
     }
@@ -80,7 +80,7 @@ test "a promise is kept whatever is done, short of lowering the budget" (
 
 test "a promise that's made while a redirect is being followed is kept at the new address" {
   var world = World(1, topic_count: 1)
-  world.set_habits(Habits { retires_addresses: true })
+  world.set_habits(first_habits.switched(:retires_addresses, true))
   world.move(:api)
   while world.ours.log.last() is not some(visit) or visit.at <= 0 or visit.finding != :redirect {
     world.advance(1)
@@ -117,12 +117,12 @@ test "promises are still kept after a year of moves, releases, requests and chan
     world.add_widget()
     world.move(Section.all[week % Section.all.size])
     _ = world.publish(Release.all[week % Release.all.size])
-    world.set_habits(Habits {
-      learns_rates: week % 2 == 0,
-      excludes_families: week % 5 != 0,
-      retires_addresses: week % 7 < 4,
-    })
-
+    world.set_habits(
+      first_habits
+        .switched(:learns_rates, week % 2 == 0)
+        .switched(:excludes_families, week % 5 != 0)
+        .switched(:retires_addresses, week % 7 < 4)
+    )
     world.ask(if week % 4 == 0 { :site } else { :section(Section.all[week % Section.all.size]) })
     run(edit world, 7 * day)
   }

@@ -2,9 +2,9 @@
 import fields { Fields }
 import ./catalog { Section }
 import ./crawl { Crawl, Visit }
-import ./crawler { Finding, Habits }
 import ./freshness
 import ./frontier { Frontier }
+import ./habits { Habits }
 import ./world { World }
 
 // The rates are in changes a day, and `age` is the seconds since the page was fetched.
@@ -94,7 +94,7 @@ pub fn families(world: World) -> List<FamilyRow> {
   // A family is called "Retired" exactly when the switch is on and all its addresses are.
   claim every index, row in result {
     (row.verdict == "Retired")
-      == (world.habits.retires_addresses and every known in seen.known {
+      == (world.habits.has(:retires_addresses) and every known in seen.known {
         if known.family == index { known.redirect == :spent }
       })
   }
@@ -126,7 +126,7 @@ pub fn families(world: World) -> List<FamilyRow> {
 
 fn verdict(frontier: Frontier, index: Int, habits: Habits) -> Str {
   family = frontier.families[index]
-  if habits.retires_addresses and frontier.is_family_spent(index) { return "Retired" }
+  if habits.has(:retires_addresses) and frontier.is_family_spent(index) { return "Retired" }
   if family.has_original { return "Kept: these are real pages" }
   if not family.is_endless() { return "Under watch" }
   if frontier.is_family_open(index, habits) { "Endless, but still visited" } else { "Excluded" }

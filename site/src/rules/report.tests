@@ -1,4 +1,5 @@
 import ./clock { hour }
+import ./habits { first_habits }
 import ./helpers { Step, run, take_step }
 
 // Goes by the address's spelling alone. Only an ancient one is in none of the folders.
@@ -33,9 +34,10 @@ test "retiring changes the verdict of just those families whose addresses are al
   for section in [Section.errors] + moved { world.move(section) }
   run(edit world, 6 * hour)
   for step in steps { take_step(edit world, step) }
-  world.set_habits(Habits { excludes_families })
+  habits = first_habits.switched(:excludes_families, excludes_families)
+  world.set_habits(habits)
   plain = families(world)
-  world.set_habits(Habits { excludes_families, retires_addresses: true })
+  world.set_habits(habits.switched(:retires_addresses, true))
   for index, row in families(world) {
     members = world.ours.crawler.frontier.known.filter(
       known => known.address.starts_with(row.name[..row.name.size - 1])
@@ -49,7 +51,7 @@ test "retiring changes the verdict of just those families whose addresses are al
 test "a family is under watch until its twelfth duplicate" {
   var frontier = Frontier()
   for month in 0..11 { frontier.mark_duplicate(frontier.add("/news?month={month}")) }
-  expect verdict(frontier, 0, Habits {}) == "Under watch"
+  expect verdict(frontier, 0, first_habits) == "Under watch"
   frontier.mark_duplicate(frontier.add("/news?month=11"))
-  expect verdict(frontier, 0, Habits {}) == "Excluded"
+  expect verdict(frontier, 0, first_habits) == "Excluded"
 }

@@ -1,4 +1,5 @@
-import ./crawler { Habits, Reason, no_habits }
+import ./crawler { Reason }
+import ./habits { first_habits, no_habits }
 import ./helpers { Step, scope_of, take_step }
 import ./world { World }
 
@@ -179,7 +180,7 @@ fn next_visits(edit world: World, count: Int) -> List<(Text, Reason)> {
 }
 
 test "a requested page's redirect is followed by the next requested visit, and by no other" {
-  habits = each(Habits {}, no_habits)
+  habits = each(first_habits, no_habits)
   var world = World(1)
   world.set_habits(habits)
   world.move(:guides)

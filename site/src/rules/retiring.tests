@@ -1,12 +1,12 @@
 // Retiring old addresses, which takes the frontier, the crawler and the world together.
 import ./catalog { Section }
 import ./clock { day, hour, tick }
-import ./crawler { Habits, no_habits }
 import ./freshness
+import ./habits { Habits, first_habits }
 import ./helpers { Step, run, take_step }
 import ./world { World }
 
-const retiring = Habits { retires_addresses: true }
+const retiring = first_habits.switched(:retires_addresses, true)
 
 // A slow model of "Retiring old addresses" in README.md. It sees only which addresses are visited,
 // and asks the site what they reply. `targets` has where each unfollowed redirect points.
@@ -38,7 +38,7 @@ fn Model.watch(edit self, edit world: World, ticks: Int) {
   for _ in 0..ticks {
     world.advance(1)
     address = world.ours.fetched_at(world.now) else continue
-    expect not (world.habits.retires_addresses and retired.has(address))
+    expect not (world.habits.has(:retires_addresses) and retired.has(address))
     reply = world.docs.fetch(address)
     @forget(world.docs.landing(address) else panic("every known address leads to a page"))
     if reply is :redirect(target) {
@@ -80,8 +80,7 @@ test "whatever is done, addresses are retired as the model says, and then get no
 }
 
 test "a page that moves again at any moment of its recrawl is still followed to the end" {
-  (habits, ticks) =
-    (each(retiring, Habits { ..no_habits, retires_addresses: true }), each(3, 6, 9, 12))
+  (habits, ticks) = (each(retiring, Habits.of([:retires_addresses])), each(3, 6, 9, 12))
   var world = World(1, topic_count: 1), model = inherited(world)
   world.set_habits(habits)
   world.set_budget(120)
@@ -98,10 +97,12 @@ test "a page that moves again at any moment of its recrawl is still followed to 
 
 test "a section that moves back to a retired folder is found there, and its others are retired" {
   set_time_limit(120s)
-  (learns_rates, weighs_readers, excludes_families) =
-    (each(false, true), each(false, true), each(false, true))
+  habits = retiring
+    .switched(:learns_rates, each(false, true))
+    .switched(:weighs_readers, each(false, true))
+    .switched(:excludes_families, each(false, true))
   var world = World(1, topic_count: 1)
-  world.set_habits(Habits { ..retiring, learns_rates, weighs_readers, excludes_families })
+  world.set_habits(habits)
   world.set_budget(120)
   for _ in 0..4 {
     world.move(:cli)
@@ -119,7 +120,7 @@ test "turning it off gives every retired address a turn again" {
   world.set_habits(retiring)
   world.move(:cli)
   run(edit world, 3 * day)
-  world.set_habits(Habits {})
+  world.set_habits(first_habits)
   run(edit world, 2 * hour)
   redirected = world.ours.log.into_list().filter(visit => visit.finding == :redirect)
   expect Set.of(redirected.map(visit => visit.id)).size == 3 + 9

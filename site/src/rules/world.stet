@@ -3,10 +3,10 @@
 import ./catalog { Section }
 import ./clock { day, hour, tick }
 import ./crawl { Crawl }
-import ./crawler { Habit, Habits, no_habits }
 import ./deadline
 import ./docs { Docs, Release }
 import ./freshness
+import ./habits { Habit, Habits, first_habits, no_habits }
 import ./history { Deed, History, Sample }
 import ./index { Index }
 import ./pacer { Budget, spendable }
@@ -32,7 +32,7 @@ pub type World {
   claim @ours.is_at(@now) and @rival.is_at(@now)
   // Nothing swaps a crawler for another, wipes its record of visits or puts off a page's turn.
   claim every method {
-    @follows(old self, spendable(old @budget), old @habits.retires_addresses)
+    @follows(old self, spendable(old @budget), old @habits.has(:retires_addresses))
   }
   // Every fetch is on one of those records.
   claim every method { Docs.fetch.calls.size <= @visit_count() - old @visit_count() }
@@ -144,7 +144,7 @@ pub fn World.new(seed: Int, topic_count: Size = catalog.topics.size) -> World {
     ours: crawl,
     rival: crawl,
     budget: first_budget,
-    habits: Habits {},
+    habits: first_habits,
     requests: Requests(),
     history,
   }
@@ -186,7 +186,7 @@ fn World.step(edit self) {
 
   // A retired address gets no visit.
   claim every id, known in old @ours.crawler.frontier.known {
-    if @habits.retires_addresses and known.redirect == :spent {
+    if @habits.has(:retires_addresses) and known.redirect == :spent {
       @ours.crawler.frontier.known[id].last_visit == known.last_visit
     }
   }

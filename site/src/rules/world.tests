@@ -14,16 +14,16 @@ fn settled_share(habits: Habits, budget: Budget = first_budget) -> F64 {
 
 test "the new crawler halves the outdated share, and each of its habits helps" {
   set_time_limit(120s)
-  best = settled_share(Habits {})
+  best = settled_share(first_habits)
   expect best * 2.0 < settled_share(no_habits)
-  expect best < settled_share(Habits { learns_rates: false })
-  expect best < settled_share(Habits { weighs_readers: false })
-  expect best < settled_share(Habits { excludes_families: false })
+  expect best < settled_share(first_habits.switched(:learns_rates, false))
+  expect best < settled_share(first_habits.switched(:weighs_readers, false))
+  expect best < settled_share(first_habits.switched(:excludes_families, false))
 }
 
 test "a larger budget keeps more searches fresh" {
   set_time_limit(120s)
-  expect settled_share(Habits {}, budget: 60) * 2.0 < settled_share(Habits {}, budget: 10)
+  expect settled_share(first_habits, budget: 60) * 2.0 < settled_share(first_habits, budget: 10)
 }
 
 test "for 60 days on a budget of 120, each busy page's guess is at least half as fast as its finds" {
@@ -131,7 +131,7 @@ test "whatever the maintainer does, the rules hold and the index catches up" (st
   }
 
   revisions = copy world.docs.revisions
-  world.set_habits(Habits {})
+  world.set_habits(first_habits)
   world.set_budget(120)
   run(edit world, day)
   expect freshness.tally(world.docs, world.ours.crawler.index).old_links == 0
@@ -178,10 +178,6 @@ test "advancing by several ticks is just that many steps" {
   expect twin.ours.crawler == world.ours.crawler and twin.rival.crawler == world.rival.crawler
 }
 
-fn switches(habits: Habits) -> List<Bool> {
-  [habits.learns_rates, habits.weighs_readers, habits.excludes_families, habits.retires_addresses]
-}
-
 test "each flip keeps its flag, and so does each budget that any time was spent on" (
   steps: List<Step>,
 ) {
@@ -195,8 +191,8 @@ test "each flip keeps its flag, and so does each budget that any time was spent 
     }
 
     if step is :habits(habits) {
-      for i, is_on in switches(habits) {
-        if is_on == switches(world.habits)[i] { continue }
+      for i, is_on in habits.switches {
+        if is_on == world.habits.switches[i] { continue }
         expected.push(history.Event { at, deed: :habit(Habit.all[i], is_on) })
       }
     }
@@ -225,11 +221,11 @@ test "if nothing is asked for, both crawlers make the visits that are pinned her
   days: List<(Step, Int, Int)> = [
     (:publish(:major), 15310, 698012),
     (:move(:guides), 282735, 85910),
-    (:habits(Habits { learns_rates: false }), 592536, 643040),
+    (:habits(first_habits.switched(:learns_rates, false)), 592536, 643040),
     (:move(:guides), 887481, 866668),
     (:habits(no_habits), 758642, 96034),
     (:move(:errors), 649228, 372052),
-    (:habits(Habits {}), 948473, 460167),
+    (:habits(first_habits), 948473, 460167),
     (:budget(150), 307279, 412779),
   ]
   for (step, ours, rival) in days {

@@ -1,8 +1,8 @@
 // What the maintainer can do: change the site, and set up the crawler.
 import ../rules/catalog { Section }
 import ../rules/clock { hour }
-import ../rules/crawler { Habit, Habits }
 import ../rules/docs { Release }
+import ../rules/habits { Habit, Habits }
 import ../rules/pacer { allowed_per_hour, least_budget, most_budget }
 import ../simulation
 
@@ -126,53 +126,22 @@ fn along_slider(visits: Int) -> F64 {
 
 view HabitSwitches(habits: Habits) {
   <div class="task">
-    <Switch
-      label={Habit.learns_rates.label}
-      hint="Return sooner to pages that keep changing, or have moved."
-      is_on={habits.learns_rates}
-      on.switch={simulation.set_habits(Habits { ..simulation.world.habits, learns_rates: value })}
-    />
-    <Switch
-      label={Habit.weighs_readers.label}
-      hint="Guard the pages that most searches end at."
-      is_on={habits.weighs_readers}
-      on.switch={simulation.set_habits(Habits { ..simulation.world.habits, weighs_readers: value })}
-    />
-    <Switch
-      label={Habit.excludes_families.label}
-      hint="Give up on addresses that only show duplicates."
-      is_on={habits.excludes_families}
-      on.switch={simulation.set_habits(Habits {
-        ..simulation.world.habits,
-        excludes_families: value,
-      })}
-    />
-    <Switch
-      label={Habit.retires_addresses.label}
-      hint="Stop going back to addresses that redirect."
-      is_on={habits.retires_addresses}
-      on.switch={simulation.set_habits(Habits {
-        ..simulation.world.habits,
-        retires_addresses: value,
-      })}
-    />
-    if habits.retires_addresses {
+    for habit in Habit.all {
+      <label class="habit">
+        <span>{habit.label}<small class="note">{habit.hint}</small></span>
+        <input
+          type="checkbox"
+          role="switch"
+          aria-label={habit.label}
+          checked={habits.has(habit)}
+          on.change={simulation.switch_habit(habit, checked)}
+        />
+      </label>
+    }
+    if habits.has(:retires_addresses) {
       count = simulation.world.ours.crawler.frontier.spent_count()
       <p class="note" id="retired">"{count.with_noun("address", "addresses")} retired"</p>
     }
     <p class="note">"With all four off, it behaves like the old crawler."</p>
   </div>
-}
-
-view Switch(label: Str, hint: Str, is_on: Bool, on.switch: Bool) {
-  <label class="habit">
-    <span>{label}<small class="note">{hint}</small></span>
-    <input
-      type="checkbox"
-      role="switch"
-      aria-label={label}
-      checked={is_on}
-      on.change={on.switch(checked)}
-    />
-  </label>
 }

@@ -3,6 +3,7 @@ import ../helpers {
   expect_score, first_switches, move_section, open_paused, open_wide, outdated_percent, skip_days,
   start_over, text_of, ticks_a_day, twin_after,
 }
+import ../rules/habits { first_habits }
 
 with test_tabs
 
@@ -76,17 +77,17 @@ test "the section to move and the section to recrawl are chosen apart" {
 }
 
 test "each switch turns off its own habit" {
-  (label, habits) = each(
-    ("Learn change rates", Habits { learns_rates: false }),
-    ("Weigh by readers", Habits { weighs_readers: false }),
-    ("Exclude endless families", Habits { excludes_families: false }),
+  (label, habit) = each(
+    ("Learn change rates", Habit.learns_rates),
+    ("Weigh by readers", Habit.weighs_readers),
+    ("Exclude endless families", Habit.excludes_families),
   )
   tab = open_paused()
   tab.click(label)
   expect not tab.is_checked(label)
   tab.click("Skip a day")
   var twin = twin_after(0)
-  twin.set_habits(habits)
+  twin.set_habits(first_habits.switched(habit, false))
   twin.advance(ticks_a_day)
   expect_score(tab, twin)
 }
@@ -146,7 +147,7 @@ test "changing a setting midway keeps the clock, and all that both crawlers have
 
   tab.click("Skip a day")
   twin.set_budget(45)
-  twin.set_habits(Habits { weighs_readers: false })
+  twin.set_habits(first_habits.switched(:weighs_readers, false))
   twin.advance(ticks_a_day)
   expect_score(tab, twin)
 }

@@ -4,7 +4,8 @@ import ../helpers {
   start_over, text_of, ticks_a_day, twin_after,
 }
 import ../rules/clock { hour }
-import ../rules/crawler { Reason, no_habits }
+import ../rules/crawler { Reason }
+import ../rules/habits { no_habits }
 import ../rules/world { World }
 
 with test_tabs
