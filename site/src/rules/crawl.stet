@@ -1,8 +1,9 @@
 // A crawler at work on the site. This is the only place where the two meet.
 import ./clock { day, tick }
-import ./crawler { Choice, Crawler, Finding, Reason }
+import ./crawler { Choice, Crawler, Reason }
 import ./docs { Docs }
 import ./habits { Habits }
+import ./index { Finding }
 import ./pacer { Budget, Pacer, spendable, visit_cost }
 import ./requests { Fetch, Requests, no_requests }
 import ./rota { fair_every, request_turns }

@@ -3,7 +3,7 @@ import ./belief
 import ./clock
 import ./frontier { Frontier }
 import ./habits { Habits }
-import ./index { Index }
+import ./index { Finding, Index }
 import ./requests { Requests, no_requests }
 import ./rota { request_turns }
 import ./web { Fetched, Reply }
@@ -21,16 +21,6 @@ pub table Reason | label: Str {
   redirected     | "Following a redirect"
   untried        | "Never tried"
   requested      | "Requested"
-}
-
-pub table Finding | label: Str {
-  changed         | "Changed"
-  relocated       | "New address"
-  added           | "New page"
-  unchanged       | "No change"
-  redirect        | "Redirect"
-  duplicate       | "Duplicate"
-  missing         | "Missing"
 }
 
 pub data Choice { id: Int, reason: Reason }
@@ -272,18 +262,13 @@ fn Crawler.record_page(edit self, id: Int, fetched: Fetched, now: Int) -> Findin
   home = @frontier.add_home(fetched.home)
   @note_address(fetched)
   @forwarded.swap_remove(fetched.page)
-  update = @index.store(fetched, now)
+  finding = @index.store(fetched, now)
   if home != id {
     @frontier.mark_duplicate(id)
     return :duplicate
   }
 
-  match update {
-    :added => :added
-    :changed => :changed
-    :relocated => :relocated
-    :unchanged => :unchanged
-  }
+  finding
 }
 
 // Pages seldom move alone, so one that has left its folder casts doubt on all that are listed

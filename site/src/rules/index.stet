@@ -12,8 +12,16 @@ pub data Entry {
   changes_seen: Int = 0,
 }
 
-// What a fetched page meant for its entry.
-pub type Update = added | changed | relocated | unchanged
+// What a visit found. The first four say what a fetched page meant for its entry.
+pub table Finding | label: Str {
+  changed         | "Changed"
+  relocated       | "New address"
+  added           | "New page"
+  unchanged       | "No change"
+  redirect        | "Redirect"
+  duplicate       | "Duplicate"
+  missing         | "Missing"
+}
 
 // Entries are kept by the page's id, so a page has one however many addresses lead to it.
 pub type Index { pub readonly entries: Map<Size, Entry> }
@@ -53,11 +61,16 @@ pub spec fn Index.is_as_new_as(self, before: Index) -> Bool {
 
 // Whether the page has new text or a new address, compared with its entry.
 pub fn Index.differs_from(self, fetched: Fetched) -> Bool {
-  @entries.get(fetched.page) is some(entry)
-    and (entry.revision != fetched.revision or entry.address != fetched.home)
+  @entries.get(fetched.page) is some(entry) and entry.compare(fetched) != :unchanged
 }
 
-pub fn Index.store(edit self, fetched: Fetched, now: Int) -> Update {
+// A page that has both new text and a new address counts as changed.
+fn Entry.compare(self, fetched: Fetched) -> Finding {
+  if fetched.revision != @revision { return :changed }
+  if fetched.home != @address { :relocated } else { :unchanged }
+}
+
+pub fn Index.store(edit self, fetched: Fetched, now: Int) -> Finding {
   claim @stored(old self, fetched, now)
 
   if edit @entries.get(fetched.page) is some(entry) { return entry.refresh(fetched, now) }
@@ -70,14 +83,14 @@ pub fn Index.store(edit self, fetched: Fetched, now: Int) -> Update {
   :added
 }
 
-fn Entry.refresh(edit self, fetched: Fetched, now: Int) -> Update {
-  has_changed = fetched.revision != @revision
-  has_moved = fetched.home != @address
+fn Entry.refresh(edit self, fetched: Fetched, now: Int) -> Finding {
+  finding = @compare(fetched)
+  has_changed = finding == :changed
   @belief.observe(clock.in_days(now - @fetched_at), has_changed)
   @revisits += 1
   if has_changed { @changes_seen += 1 }
   (@address, @revision, @fetched_at) = (fetched.home, fetched.revision, now)
-  if has_changed { :changed } else if has_moved { :relocated } else { :unchanged }
+  finding
 }
 
 // A visit teaches only whether a page has changed, and not how many times.
@@ -92,9 +105,9 @@ pub fn learns_only_whether(
   listed = index.entries.get(fetched.page)?.revision
   if listed == fetched.revision or listed == revision { return proof_only(true) }
   var one = copy index, other = copy index
-  is_same_update = one.store(fetched, now) == other.store(Fetched { ..fetched, revision }, now)
+  is_same_finding = one.store(fetched, now) == other.store(Fetched { ..fetched, revision }, now)
   proof_only(
-    is_same_update
+    is_same_finding
       and identical(Entry { ..one.entries[fetched.page], revision }, other.entries[fetched.page])
   )
 }
