@@ -1,5 +1,6 @@
 // The ways of coloring the map. Two show the truth about an index, and two what the crawler
 // believes.
+import colors { Color, rgb }
 import ./belief
 import ./freshness { Standing }
 import ./world { World }
@@ -12,19 +13,13 @@ pub table Lens | label: Str     | caption: Str {
   actual       | "True pace"    | "How often each page really changes. Compare this with the learned pace."
 }
 
-pub data Color { red: Int, green: Int, blue: Int }
-
-pub fn Color.css(self) -> Text { "rgb({@red} {@green} {@blue})" }
-
-pub fn Color.is_light(self) -> Bool { 3 * @red + 6 * @green + @blue > 1400 }
-
-const teal = Color { red: 23, green: 84, blue: 86 }
-const coral = Color { red: 255, green: 116, blue: 82 }
-const amber = Color { red: 245, green: 200, blue: 76 }
-const slate = Color { red: 60, green: 70, blue: 80 }
-const indigo = Color { red: 24, green: 30, blue: 78 }
-const violet = Color { red: 140, green: 74, blue: 190 }
-const cream = Color { red: 255, green: 236, blue: 170 }
+const teal = rgb(23, 84, 86)
+const coral = rgb(255, 116, 82)
+const amber = rgb(245, 200, 76)
+const slate = rgb(60, 70, 80)
+const indigo = rgb(24, 30, 78)
+const violet = rgb(140, 74, 190)
+const cream = rgb(255, 236, 170)
 
 pub table standing_color(standing: Standing) -> Color {
   :fresh      => teal
@@ -45,15 +40,15 @@ pub fn pace_color(position: F64) -> Color {
 }
 
 fn mix(from: Color, to: Color, part: F64) -> Color {
-  Color {
-    red: between(from.red, to.red, part),
-    green: between(from.green, to.green, part),
-    blue: between(from.blue, to.blue, part),
-  }
+  rgb(
+    between(from.red(), to.red(), part),
+    between(from.green(), to.green(), part),
+    between(from.blue(), to.blue(), part),
+  )
 }
 
-fn between(from: Int, to: Int, part: F64) -> Int {
-  (F64(from) + F64(to - from) * part).round().to_int_clamped(0, 255)
+fn between(from: Int, to: Int, part: F64) -> u8 {
+  u8((F64(from) + F64(to - from) * part).round().to_int_clamped(0, 255))
 }
 
 pub fn Lens.color(self, world: World, page: Size) -> Color {
@@ -69,4 +64,4 @@ pub fn Lens.color(self, world: World, page: Size) -> Color {
 }
 
 expect [0.0, 0.5, 1.0].map(pace_color) == [indigo, violet, cream]
-expect suspicion_color(0.5) == Color { red: 139, green: 100, blue: 84 }
+expect suspicion_color(0.5) == rgb(139, 100, 84)

@@ -30,6 +30,14 @@ pub data SectionRow {
   rival_outdated: F64,
 }
 
+table Verdict   | label: Str {
+  retired       | "Retired"
+  kept          | "Kept: these are real pages"
+  under_watch   | "Under watch"
+  still_visited | "Endless, but still visited"
+  excluded      | "Excluded"
+}
+
 pub data FamilyRow {
   name: Text,
   verdict: Text,
@@ -93,7 +101,7 @@ pub fn families(world: World) -> List<FamilyRow> {
 
   // A family is called "Retired" exactly when the switch is on and all its addresses are.
   claim every index, row in result {
-    (row.verdict == "Retired")
+    (row.verdict == Verdict.retired.label)
       == (world.habits.has(:retires_addresses) and every known in seen.known {
         if known.family == index { known.redirect == :spent }
       })
@@ -105,8 +113,10 @@ pub fn families(world: World) -> List<FamilyRow> {
       known.family == index and seen.is_open(id, world.habits)
     }
 
-    (if row.verdict == "Endless, but still visited" { can_be_visited })
-      and (if row.verdict == "Retired" or row.verdict == "Excluded" { not can_be_visited })
+    (if row.verdict == Verdict.still_visited.label { can_be_visited })
+      and (if row.verdict == Verdict.retired.label or row.verdict == Verdict.excluded.label {
+        not can_be_visited
+      })
   }
 
   frontier = world.ours.crawler.frontier
@@ -115,7 +125,7 @@ pub fn families(world: World) -> List<FamilyRow> {
     family = frontier.families[index]
     FamilyRow {
       name: family.name,
-      verdict: verdict(frontier, index, world.habits),
+      verdict: verdict(frontier, index, world.habits).label,
       addresses: family.members,
       duplicates: family.duplicates,
       rival_addresses: rival_families.first_where(other => other.name == family.name)?.members
@@ -124,12 +134,12 @@ pub fn families(world: World) -> List<FamilyRow> {
   })
 }
 
-fn verdict(frontier: Frontier, index: Int, habits: Habits) -> Str {
+fn verdict(frontier: Frontier, index: Int, habits: Habits) -> Verdict {
   family = frontier.families[index]
-  if habits.has(:retires_addresses) and frontier.is_family_spent(index) { return "Retired" }
-  if family.has_original { return "Kept: these are real pages" }
-  if not family.is_endless() { return "Under watch" }
-  if frontier.is_family_open(index, habits) { "Endless, but still visited" } else { "Excluded" }
+  if habits.has(:retires_addresses) and frontier.is_family_spent(index) { return :retired }
+  if family.has_original { return :kept }
+  if not family.is_endless() { return :under_watch }
+  if frontier.is_family_open(index, habits) { :still_visited } else { :excluded }
 }
 
 // The last day's visits.

@@ -51,7 +51,7 @@ test "retiring changes the verdict of just those families whose addresses are al
 test "a family is under watch until its twelfth duplicate" {
   var frontier = Frontier()
   for month in 0..11 { frontier.mark_duplicate(frontier.add("/news?month={month}")) }
-  expect verdict(frontier, 0, first_habits) == "Under watch"
+  expect verdict(frontier, 0, first_habits).label == "Under watch"
   frontier.mark_duplicate(frontier.add("/news?month=11"))
-  expect verdict(frontier, 0, first_habits) == "Excluded"
+  expect verdict(frontier, 0, first_habits).label == "Excluded"
 }

@@ -5,6 +5,7 @@ import ../rules/docs { Release }
 import ../rules/habits { Habit, Habits }
 import ../rules/pacer { allowed_per_hour, least_budget, most_budget }
 import ../simulation
+import ./section_select { SectionSelect }
 
 pub view Desk() {
   <div class="desk">
@@ -45,11 +46,7 @@ view Moves() {
 
   <div class="task">
     <h3><label for="moved">"Move a section"</label></h3>
-    <select id="moved" value={edit @section}>
-      for choice in Section.all {
-        <option value={choice.name}>{choice.label}</option>
-      }
-    </select>
+    <SectionSelect id="moved" section={edit @section}/>
     <button on.click={simulation.move(@section)}>
       "Move {simulation.world.docs.folder(@section)} to {simulation.world.docs.next_folder(@section)}"
     </button>

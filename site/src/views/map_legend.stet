@@ -1,6 +1,7 @@
 // What the map's colors mean.
+import colors { Color }
 import ../rules/freshness { Standing, Tally }
-import ../rules/lens { Color, Lens }
+import ../rules/lens { Lens }
 import ../rules/wording
 import ../simulation
 
@@ -40,5 +41,5 @@ view Ramp(from: Str, to: Str, colors: [Color]) {
 }
 
 view Swatch(color: Color) {
-  <i style.background-color="rgb({color.red} {color.green} {color.blue})"></i>
+  <i style.background-color="{color}"></i>
 }

@@ -1,9 +1,9 @@
 // Paints the map's tiles, and a ripple for each recent visit.
 import browser
+import colors { Color }
 import math { tau }
 import ../rules/catalog { Page }
 import ../rules/crawl { Visit }
-import ../rules/lens { Color }
 import ../rules/treemap { Layout, Rect }
 
 // The canvas has this many pixels for each unit of the layout.
@@ -20,7 +20,7 @@ pub fn paint_tiles(pen: CanvasRenderingContext2D, layout: Layout, pages: [Page],
   pen.fill_rect(0, 0, treemap.width, treemap.height)
   pen.font = "12px system-ui, sans-serif"
   for page, tile in layout.tiles {
-    pen.fill_style = colors[page].css()
+    pen.fill_style = "{colors[page]}"
     pen.fill_rect(tile.x, tile.y, tile.width - gap, tile.height - gap)
     if tile.width > 64.0 and tile.height > 52.0 {
       paint_title(pen, tile, pages[page].title, colors[page])
@@ -35,13 +35,17 @@ pub fn paint_tiles(pen: CanvasRenderingContext2D, layout: Layout, pages: [Page],
 }
 
 fn paint_title(pen: CanvasRenderingContext2D, tile: Rect, title: Str, ground: Color) {
-  pen.fill_style = if ground.is_light() { "rgb(0 0 0 / 0.8)" } else { "rgb(255 255 255 / 0.7)" }
+  pen.fill_style = if is_light(ground) { "rgb(0 0 0 / 0.8)" } else { "rgb(255 255 255 / 0.7)" }
   for row, line in wrap(title, (tile.width / letter_width).to_int_clamped(1) - 2) {
     baseline = 17.0 + 13.0 * F64(row)
     if baseline < tile.height - 4.0 {
       pen.fill_text(line, tile.x + 6.0, tile.y + baseline, tile.width - 12.0)
     }
   }
+}
+
+fn is_light(color: Color) -> Bool {
+  3 * Int(color.red()) + 6 * Int(color.green()) + Int(color.blue()) > 1400
 }
 
 // Breaks a title between words, into lines that have up to `letters` if they can.

@@ -4,6 +4,7 @@ import ../rules/clock
 import ../rules/deadline
 import ../rules/requests { Request, Scope }
 import ../simulation
+import ./section_select { SectionSelect }
 
 pub view Recrawls() {
   <section class="panel" aria-label="Recrawls">
@@ -18,11 +19,7 @@ view Asking() {
 
   <div class="part">
     <h2>"Ask for a recrawl"</h2>
-    <select aria-label="Section to recrawl" value={edit @section}>
-      for choice in Section.all {
-        <option value={choice.name}>{choice.label}</option>
-      }
-    </select>
+    <SectionSelect aria-label="Section to recrawl" section={edit @section}/>
     <button on.click={simulation.ask(:section(@section))}>"Recrawl {@section.label}"</button>
     <button on.click={simulation.ask(:site)}>"Recrawl the whole site"</button>
     <p class="note">

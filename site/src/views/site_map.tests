@@ -57,7 +57,7 @@ test "the other lenses draw the crawler's suspicion, its learned rate and the tr
     ] {
       tab.click(label)
       expect color_of(tab, tile)
-        == TestColor { r: color.red, g: color.green, b: color.blue, a: 255 }
+        == TestColor { r: color.red(), g: color.green(), b: color.blue(), a: 255 }
     }
   }
 }
