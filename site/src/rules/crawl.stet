@@ -27,7 +27,7 @@ pub type Crawl { pub readonly crawler: Crawler, pub readonly log: Deque<Visit>, 
   }
 
 pub fn Crawl.new(docs: Docs, now: Int) -> Crawl {
-  claim result.crawler.index.entries.is_empty() and result.crawler.forwarded.is_empty()
+  claim result.crawler.index.entries.is_empty() and result.crawler.leads.forwarded.is_empty()
   claim result.is_at(now)
 
   crawler = Crawler(docs.sitemap(), docs.pages.map(page => F64(page.searches)))
@@ -48,7 +48,7 @@ pub fn starts_in_the_dark(here: Docs, there: Docs, now: Int) -> ProofOnly<Bool> 
 // address that a page was forwarded to.
 pub spec fn Crawl.agrees_with(self, routes: Routes) -> Bool {
   (every page, entry in @crawler.index.entries { routes.page_at(entry.address) == page })
-    and every page, address in @crawler.forwarded { routes.page_at(address) == page }
+    and every page, address in @crawler.leads.forwarded { routes.page_at(address) == page }
 }
 
 // The most credit that can be earned, starting with the tick at `now`, before the address has its
@@ -153,7 +153,7 @@ pub spec fn Crawl.cost(self, page: Size, homes: [Text?]) -> Int {
   if @crawler.address_for(page) == (homes.get(page) else none) { 1 } else { 2 }
 }
 
-// The tick at `now` lost none of the credit that it `earned`. If it spent any, the round of five
+// The tick at `now` lost none of the credit that it `earned`. If it used any, the round of five
 // moved on by a visit, and if that visit was kept for requests, it `made_headway` with them.
 pub spec fn Crawl.neared_requests(
   self,
@@ -163,9 +163,9 @@ pub spec fn Crawl.neared_requests(
   earned: Int,
 ) -> Bool {
   (gone, was) = (@crawler.frontier.since_fair(), before.crawler.frontier.since_fair())
-  spent = @pacer.shortfall(now + tick) - before.pacer.shortfall(now) + earned
-  gone == was and spent <= 0
-    or gone == (was + 1) % 5 and spent <= visit_cost and (was >= 2 or made_headway)
+  credit_used = @pacer.shortfall(now + tick) - before.pacer.shortfall(now) + earned
+  gone == was and credit_used <= 0
+    or gone == (was + 1) % 5 and credit_used <= visit_cost and (was >= 2 or made_headway)
 }
 
 // In the tick at `now`, no page came to cost more, and a requested visit made headway with `first`.
@@ -228,7 +228,7 @@ pub fn Crawl.advance(
 
   // No visit goes to an address while it's retired.
   claim every Docs.fetch(_, address) returned _ {
-    not (habits.has(:retires_addresses) and old @crawler.frontier.is_spent(address))
+    not (habits.has(:retires_addresses) and old @crawler.frontier.is_retirable(address))
   }
 
   // What's known of redirects comes from the replies alone.

@@ -4,6 +4,7 @@ import ./clock
 import ./frontier { Frontier }
 import ./habits { Habits }
 import ./index { Finding, Index }
+import ./redirects { Leads }
 import ./requests { Requests, no_requests }
 import ./rota { request_turns }
 import ./web { Fetched, Reply }
@@ -30,41 +31,30 @@ pub type Crawler {
   pub readonly index: Index,
   // How many searches a day end at each page, from the search box's own log.
   searches: List<F64>,
-  // Addresses that a redirect pointed to, which are still to be visited.
-  leads: List<Size>,
-  // Where each page was redirected to while it waited on a request, until the page is fetched.
-  pub readonly forwarded: Map<Size, Text>,
+  pub readonly leads: Leads,
   // Pages whose neighbors have turned up at new addresses. That's a guess, and changes no entry.
   pub readonly likely_moved: Set<Size>,
   turns: Int,
 }
   // No search entry is ever cut off from further visits by the exclusion of a family.
   claim every _, entry in @index.entries { @frontier.protects(entry.address) }
-  claim every _, address in @forwarded { @frontier.protects(address) }
+  claim every _, address in @leads.forwarded { @frontier.protects(address) }
   // Nor is an address ever retired while a page's turn or a request may go to it.
-  claim every _, entry in @index.entries { not @frontier.is_spent(entry.address) }
-  claim every _, address in @forwarded { not @frontier.is_spent(address) }
+  claim every _, entry in @index.entries { not @frontier.is_retirable(entry.address) }
+  claim every _, address in @leads.forwarded { not @frontier.is_retirable(address) }
 
 pub fn Crawler.new(sitemap: [Text], take searches: List<F64>) -> Crawler {
-  claim result.index.entries.is_empty() and result.forwarded.is_empty()
+  claim result.index.entries.is_empty() and result.leads.forwarded.is_empty()
   claim every known in result.frontier.known { known.last_visit is none }
 
   var frontier = Frontier()
   for address in sitemap { _ = frontier.add(address) }
-  Crawler {
-    frontier,
-    index: Index(),
-    searches,
-    leads: [],
-    forwarded: Map(),
-    likely_moved: Set(),
-    turns: 0,
-  }
+  Crawler { frontier, index: Index(), searches, leads: Leads(), likely_moved: Set(), turns: 0 }
 }
 
 // The address that a request for this page is served at.
 pub fn Crawler.address_for(self, page: Size) -> Str? {
-  if @forwarded.get(page) is some(address) { return address }
+  if @leads.forwarded.get(page) is some(address) { return address }
   (try @index.entries.get(page)).address
 }
 
@@ -75,7 +65,7 @@ pub fn Crawler.choose(
   habits: Habits,
   requests: Requests = no_requests,
 ) -> Choice? {
-  claim identical(@index, old @index) and identical(@forwarded, old @forwarded)
+  claim identical(@index, old @index) and identical(@leads.forwarded, old @leads.forwarded)
   claim @frontier.took_turn(old @frontier, result?.id, habits)
   claim @frontier.stamped(old @frontier, result?.id, now)
   claim @frontier.kept_redirects(old @frontier)
@@ -96,7 +86,7 @@ pub fn Crawler.choose(
   is_asked = not requests.open.is_empty()
   turn = try @frontier.take_turn(favorite?.id, habits, now, keeps_round: is_asked)
   @turns += 1
-  @leads.retain(id => id != turn.id)
+  @leads.note_visit(@frontier.known[turn.id].address)
   if turn.is_favorite { favorite } else { Choice { id: turn.id, reason: :waited_longest } }
 }
 
@@ -105,18 +95,16 @@ fn Crawler.favorite(self, now: Int, habits: Habits, requests: Requests) -> Choic
     return Choice { id: try @frontier.id_of(try @address_for(wait.page)), reason: :requested }
   }
 
-  if @leads.first() is some(id) { return Choice { id, reason: :redirected } }
-
-  // A waiting page's redirect is left to its request, so it's followed here only after a cancel.
-  for page, address in @forwarded {
-    if requests.is_waiting(page) { continue }
+  if @leads.next(requests) is some(address) {
     return Choice { id: try @frontier.id_of(address), reason: :redirected }
   }
 
   if not habits.has(:learns_rates) and not habits.has(:weighs_readers) { return none }
+
+  // A forwarded page's new address has never been tried, but it's left to the page's request.
   if @turns % explore_every == 0
       and @frontier.first_unvisited(habits) is some(id)
-      and not @forwarded.any((_, address) => address == @frontier.known[id].address) {
+      and not @leads.forwards_to(@frontier.known[id].address) {
     return Choice { id, reason: :untried }
   }
 
@@ -124,6 +112,8 @@ fn Crawler.favorite(self, now: Int, habits: Habits, requests: Requests) -> Choic
   Choice { id: try @frontier.id_of(@index.entries[page].address), reason: :promising }
 }
 
+// This passes over a forwarded page, since a visit to its listed address would only find the same
+// redirect again.
 fn Crawler.most_promising(self, now: Int, habits: Habits) -> Size? {
   var best: Size? = none, best_worth = 0.0
   for page, entry in @index.entries {
@@ -134,7 +124,7 @@ fn Crawler.most_promising(self, now: Int, habits: Habits) -> Size? {
       worth += searches * days_saved_by_a_move
     }
 
-    if worth > best_worth and not @forwarded.has(page) { (best, best_worth) = (page, worth) }
+    if worth > best_worth and not @leads.forwarded.has(page) { (best, best_worth) = (page, worth) }
   }
 
   best
@@ -142,7 +132,7 @@ fn Crawler.most_promising(self, now: Int, habits: Habits) -> Size? {
 
 spec fn Crawler.asks_at(self, address: Str) -> Bool {
   any page: Size {
-    @index.entries.get(page)?.address == address or @forwarded.get(page) == address
+    @index.entries.get(page)?.address == address or @leads.forwarded.get(page) == address
   }
 }
 
@@ -153,14 +143,14 @@ pub spec fn Crawler.tracked(self, before: Crawler, visited: Int, reply: Reply) -
     is_home = reply == :redirect(known.address)
       or reply is :found(fetched) and fetched.home == known.address
     is_followed = was == :followed
-      or was == :spent
+      or was == :retirable
       or id != visited and was is some(:found(lead)) and lead == visited
     if id == visited and is_home and reply is :redirect(_) {
       true  // The site never redirects an address to itself.
     } else if is_home or id == visited and reply is not :redirect(_) {
       known.redirect is none
     } else if is_followed {
-      known.redirect == if @asks_at(known.address) { :followed } else { :spent }
+      known.redirect == if @asks_at(known.address) { :followed } else { :retirable }
     } else if id == visited and reply is :redirect(target) {
       known.redirect is some(:found(lead)) and @frontier.id_of(target) == lead
     } else {
@@ -187,9 +177,10 @@ pub fn Crawler.record(
   // A page is asked for at the same address as before, until that has been fetched.
   spec visited = old @frontier.known[id].address
   claim every page: Size {
-    identical(@forwarded.get(page), old @forwarded.get(page)) or match reply {
-      :found(fetched) => page == fetched.page and not @forwarded.has(page)
-      :redirect(target) => old @address_for(page) == visited and @forwarded.get(page) == target
+    identical(@leads.forwarded.get(page), old @leads.forwarded.get(page)) or match reply {
+      :found(fetched) => page == fetched.page and not @leads.forwarded.has(page)
+      :redirect(target) =>
+        old @address_for(page) == visited and @leads.forwarded.get(page) == target
       :missing => false
     }
   }
@@ -198,34 +189,31 @@ pub fn Crawler.record(
     if reply is :redirect(target)
         and requests.is_waiting(waiting)
         and old @address_for(waiting) == visited {
-      any page, address in @forwarded { address == target and old @address_for(page) == visited }
-    }
-  }
-
-  finding: Finding = match reply {
-    :found(fetched) => @record_page(id, fetched, now)
-    :redirect(address) => {
-      // A redirect points at a page's own address, so a lead is never excluded.
-      lead = @frontier.add_home(address)
-      if @waiting_at(@frontier.known[id].address, requests) is some(page) {
-        @forwarded[page] = address
+      any page, address in @leads.forwarded {
+        address == target and old @address_for(page) == visited
       }
-
-      if not is_requested and not @leads.has(lead) { @leads.push(lead) }
-      :redirect
     }
-    :missing => :missing
   }
 
-  lead_id = if reply is :redirect(address) { @frontier.id_of(address) } else { none }
-  @frontier.note_visit(id, lead_id, address => is_needed(address, @index, @forwarded))
+  (finding, target): (Finding, Size?) = match reply {
+    :found(fetched) => (@record_page(id, fetched, now), none)
+    :redirect(address) => {
+      waiting = @waiting_at(@frontier.known[id].address, requests)
+      @leads.add(address, waiting, is_requested)
+
+      // A redirect points at a page's own address, so a lead is never excluded.
+      (:redirect, @frontier.add_home(address))
+    }
+    :missing => (:missing, none)
+  }
+
+  @frontier.note_visit(id, target, address => is_needed(address, @index, @leads))
   finding
 }
 
 // A page's turn or a request for it may still go to this address, so it can't be retired yet.
-fn is_needed(address: Str, index: Index, forwarded: Map<Size, Text>) -> Bool {
-  index.entries.any((_, entry) => entry.address == address)
-    or forwarded.any((_, other) => other == address)
+fn is_needed(address: Str, index: Index, leads: Leads) -> Bool {
+  index.entries.any((_, entry) => entry.address == address) or leads.forwards_to(address)
 }
 
 // The waiting page that would be asked for at this address.
@@ -253,15 +241,15 @@ fn Crawler.record_page(edit self, id: Int, fetched: Fetched, now: Int) -> Findin
   claim @index.stored(old @index, fetched, now)
   claim every page: Size {
     identical(
-      @forwarded.get(page),
-      if page == fetched.page { none } else { old @forwarded.get(page) },
+      @leads.forwarded.get(page),
+      if page == fetched.page { none } else { old @leads.forwarded.get(page) },
     )
   }
 
   for link in fetched.links { @frontier.add_link(link) }
   home = @frontier.add_home(fetched.home)
   @note_address(fetched)
-  @forwarded.swap_remove(fetched.page)
+  @leads.note_fetch(fetched.page)
   finding = @index.store(fetched, now)
   if home != id {
     @frontier.mark_duplicate(id)

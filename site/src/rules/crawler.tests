@@ -83,16 +83,16 @@ fn listed_at_a() -> Crawler {
 // Returns the addresses that can be retired after this visit.
 fn visit(edit crawler: Crawler, address: Str, reply: Reply) -> List<Text> {
   _ = crawler.record(crawler.frontier.id_of(address) else panic("it's unknown"), reply, 0)
-  crawler.frontier.known.filter(known => known.redirect == :spent).map(known => known.address)
+  crawler.frontier.known.filter(known => known.redirect == :retirable).map(known => known.address)
 }
 
-test "a redirect is spent once it has been followed, and stays so when it's found again" {
+test "an address is retirable once its redirect is followed, and stays so when that's found again" {
   var crawler = listed_at_a()
   expect visit(edit crawler, "/a", :redirect("/b")).is_empty()
   expect visit(edit crawler, "/wiki", :redirect("/b")).is_empty()
   expect visit(edit crawler, "/b", page(0, "/b")) == ["/a", "/wiki"]
   expect visit(edit crawler, "/a", :redirect("/b")) == ["/a", "/wiki"]
-  expect crawler.frontier.spent_count() == 2
+  expect crawler.frontier.retirable_count() == 2
 }
 
 test "a redirect to a page that's already listed still has to be followed" {
@@ -108,7 +108,7 @@ test "if a page moves twice running, its listed address is kept until the page i
   expect visit(edit crawler, "/c", page(0, "/c")) == ["/a", "/wiki", "/b"]
 }
 
-test "an address is no longer spent once a redirect points back at it" {
+test "an address is no longer retirable once a redirect points back at it" {
   var crawler = listed_at_a()
   _ = visit(edit crawler, "/a", :redirect("/b"))
   expect visit(edit crawler, "/b", page(0, "/b")) == ["/a"]
@@ -116,7 +116,7 @@ test "an address is no longer spent once a redirect points back at it" {
   expect visit(edit crawler, "/a", page(0, "/a")) == ["/b"]
 }
 
-test "an address that shows a page is no longer spent, and nor is that page's own" {
+test "an address that shows a page is no longer retirable, and nor is that page's own" {
   var crawler = listed_at_a()
   for address in ["/a", "/wiki"] { _ = visit(edit crawler, address, :redirect("/b")) }
   expect visit(edit crawler, "/b", page(0, "/b")) == ["/a", "/wiki"]

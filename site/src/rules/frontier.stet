@@ -1,6 +1,7 @@
 // The addresses that a crawler knows, the families that they fall into, and the rota among them.
 // An address is never forgotten, and its id is its place in the list.
 import ./habits { Habits }
+import ./redirects { Redirect, is_retired }
 import ./rota { Rota, Turn }
 import ./web
 
@@ -16,10 +17,6 @@ pub data Family { name: Text, members: Int = 0, duplicates: Int = 0, has_origina
 
 pub fn Family.is_endless(self) -> Bool { @duplicates >= duplicates_to_judge and not @has_original }
 
-// A redirect is `found` until its target has been visited, and then `followed` for as long as a
-// page still needs the address. After that it's `spent`, and the address can be retired.
-pub type Redirect = found(target: Size) | followed | spent
-
 pub data Known {
   address: Text,
   family: Size?,
@@ -34,7 +31,7 @@ pub type Frontier {
   pub readonly known: List<Known>,
   pub readonly families: List<Family>,
   ids: Map<Text, Size>,
-  // The few addresses whose redirects aren't spent yet, so that a visit needn't look at the rest.
+  // The few addresses that redirect but aren't retirable yet, so a visit needn't look at the rest.
   pending: List<Size>,
   rota: Rota,
 }
@@ -68,7 +65,7 @@ pub fn Frontier.is_open(self, id: Int, habits: Habits) -> Bool {
 // The rota's claims only cover a question that never panics, whatever lists it's asked of. So this
 // and `take_turn` use `get`, though in a Frontier it can't miss.
 fn is_open_among(known: Known, families: [Family], habits: Habits) -> Bool {
-  if habits.has(:retires_addresses) and known.redirect == :spent { return false }
+  if is_retired(known.redirect, habits) { return false }
   not (habits.has(:excludes_families)
     and known.family is some(index)
     and families.get(index) is some(family)
@@ -86,13 +83,13 @@ pub proof fn protected_is_open(frontier: Frontier, address: Str, habits: Habits)
   claim frontier.id_of(address) is some(id)
     and frontier.known[id].address == address
     and (frontier.is_open(id, habits)
-      or habits.has(:retires_addresses) and frontier.known[id].redirect == :spent)
+      or habits.has(:retires_addresses) and frontier.known[id].redirect == :retirable)
 }
 
 pub spec fn Frontier.redirect_of(self, id: Int) -> Redirect? { @known.get(id)?.redirect }
 
-pub spec fn Frontier.is_spent(self, address: Str) -> Bool {
-  @ids.get(address) is some(id) and @known[id].redirect == :spent
+pub spec fn Frontier.is_retirable(self, address: Str) -> Bool {
+  @ids.get(address) is some(id) and @known[id].redirect == :retirable
 }
 
 pub spec fn Frontier.kept_redirects(self, before: Frontier) -> Bool {
@@ -109,7 +106,7 @@ pub spec fn Frontier.cleared_redirect(self, before: Frontier, home: Str) -> Bool
 // An address is only ever closed because it's retired, or its family has been judged endless.
 pub proof fn closed_for_a_reason(frontier: Frontier, id: Size, habits: Habits) {
   require id < frontier.known.size and not frontier.is_open(id, habits)
-  claim habits.has(:retires_addresses) and frontier.known[id].redirect == :spent
+  claim habits.has(:retires_addresses) and frontier.known[id].redirect == :retirable
     or habits.has(:excludes_families)
       and frontier.known[id].family is some(family)
       and frontier.families[family].duplicates >= 12
@@ -236,7 +233,7 @@ pub fn Frontier.note_visit(edit self, id: Int, target: Size?, is_needed: fn(Str)
 
     edit known = @known[other]
     if known.redirect is some(:found(to)) and to == id { known.redirect = :followed }
-    if known.redirect == :followed and not is_needed(known.address) { known.redirect = :spent }
+    if known.redirect == :followed and not is_needed(known.address) { known.redirect = :retirable }
   }
 
   @pending.retain(other => @known[other].is_pending())
@@ -244,18 +241,21 @@ pub fn Frontier.note_visit(edit self, id: Int, target: Size?, is_needed: fn(Str)
 
 spec fn seen_again(was: Redirect?, target: Size?) -> Redirect? {
   lead = try target
-  if was == :followed or was == :spent { was } else { :found(lead) }
+  if was == :followed or was == :retirable { was } else { :found(lead) }
 }
 
 spec fn moved_on(was: Redirect?, visited: Int, is_needed: Bool) -> Redirect? {
   is_followed = was == :followed or was is some(:found(target)) and target == visited
-  if not is_followed { was } else if is_needed { :followed } else { :spent }
+  if not is_followed { was } else if is_needed { :followed } else { :retirable }
 }
 
-pub fn Frontier.spent_count(self) -> Int { @known.count(known => known.redirect == :spent) }
+// How many addresses are retired whenever the switch is on.
+pub fn Frontier.retirable_count(self) -> Int { @known.count(known => known.redirect == :retirable) }
 
-pub fn Frontier.is_family_spent(self, family: Int) -> Bool {
-  @known.all(known => known.family != family or known.redirect == :spent)
+// Whether all of the family's addresses are retired. With the switch off, no family is.
+pub fn Frontier.is_family_retired(self, family: Int, habits: Habits) -> Bool {
+  habits.has(:retires_addresses)
+    and @known.all(known => known.family != family or known.redirect == :retirable)
 }
 
 // Whether any of the family's addresses may be visited.

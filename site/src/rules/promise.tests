@@ -30,7 +30,7 @@ fn expect_kept(edit world: World, meddle: fn(edit World)) -> Int {
     var served: List<Text> = [address]
     for page, id in leaving {
       known = world.ours.crawler.frontier.known[id]
-      if not world.habits.has(:retires_addresses) or known.redirect != :spent { continue }
+      if not world.habits.has(:retires_addresses) or known.redirect != :retirable { continue }
       expect world.ours.crawler.index.entries[page].fetched_at > start
       served.push(known.address)
     }

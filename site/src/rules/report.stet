@@ -103,7 +103,7 @@ pub fn families(world: World) -> List<FamilyRow> {
   claim every index, row in result {
     (row.verdict == Verdict.retired.label)
       == (world.habits.has(:retires_addresses) and every known in seen.known {
-        if known.family == index { known.redirect == :spent }
+        if known.family == index { known.redirect == :retirable }
       })
   }
 
@@ -136,7 +136,7 @@ pub fn families(world: World) -> List<FamilyRow> {
 
 fn verdict(frontier: Frontier, index: Int, habits: Habits) -> Verdict {
   family = frontier.families[index]
-  if habits.has(:retires_addresses) and frontier.is_family_spent(index) { return :retired }
+  if frontier.is_family_retired(index, habits) { return :retired }
   if family.has_original { return :kept }
   if not family.is_endless() { return :under_watch }
   if frontier.is_family_open(index, habits) { :still_visited } else { :excluded }

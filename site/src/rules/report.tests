@@ -43,7 +43,7 @@ test "retiring changes the verdict of just those families whose addresses are al
       known => known.address.starts_with(row.name[..row.name.size - 1])
     )
     expect members.size == row.addresses and members.size > 0
-    is_retired = members.all(known => known.redirect == :spent)
+    is_retired = members.all(known => known.redirect == :retirable)
     expect row.verdict == if is_retired { "Retired" } else { plain[index].verdict }
   }
 }

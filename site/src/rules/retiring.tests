@@ -19,7 +19,8 @@ fn inherited(world: World) -> Model {
 
 fn Model.retired(self, world: World) -> List<Text> {
   crawler = world.ours.crawler
-  needed = crawler.index.entries.values().map(entry => entry.address) + crawler.forwarded.values()
+  needed =
+    crawler.index.entries.values().map(entry => entry.address) + crawler.leads.forwarded.values()
   var retired = List<Text>()
   for address in @followed {
     if not needed.has(address) { retired.push(address) }
@@ -53,9 +54,9 @@ fn Model.watch(edit self, edit world: World, ticks: Int) {
     }
 
     retired = @retired(world)
-    spent = world.ours.crawler.frontier.known.filter(known => known.redirect == :spent)
-    expect spent.map(known => known.address).sorted() == retired
-    expect world.ours.crawler.frontier.spent_count() == retired.size
+    retirable = world.ours.crawler.frontier.known.filter(known => known.redirect == :retirable)
+    expect retirable.map(known => known.address).sorted() == retired
+    expect world.ours.crawler.frontier.retirable_count() == retired.size
   }
 }
 
@@ -111,7 +112,7 @@ test "a section that moves back to a retired folder is found there, and its othe
   }
 
   // The three ancient addresses, and two for each of the section's nine pages.
-  expect world.ours.crawler.frontier.spent_count() == 3 + 2 * 9
+  expect world.ours.crawler.frontier.retirable_count() == 3 + 2 * 9
   expect not world.ours.log.any(visit => visit.finding == :redirect)
 }
 

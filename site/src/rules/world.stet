@@ -186,7 +186,7 @@ fn World.step(edit self) {
 
   // A retired address gets no visit.
   claim every id, known in old @ours.crawler.frontier.known {
-    if @habits.has(:retires_addresses) and known.redirect == :spent {
+    if @habits.has(:retires_addresses) and known.redirect == :retirable {
       @ours.crawler.frontier.known[id].last_visit == known.last_visit
     }
   }

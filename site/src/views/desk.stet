@@ -136,7 +136,7 @@ view HabitSwitches(habits: Habits) {
       </label>
     }
     if habits.has(:retires_addresses) {
-      count = simulation.world.ours.crawler.frontier.spent_count()
+      count = simulation.world.ours.crawler.frontier.retirable_count()
       <p class="note" id="retired">"{count.with_noun("address", "addresses")} retired"</p>
     }
     <p class="note">"With all four off, it behaves like the old crawler."</p>
