@@ -133,26 +133,23 @@ pub proof fn is_kept(before: World, after: World, scope: Scope, per_hour: Int) {
   }
 }
 
-pub proof fn a_tick_keeps_time(
-  crawl_before: Crawl,
-  crawl: Crawl,
-  before: Requests,
-  after: Requests,
-  fetched: Size?,
-  homes: [Text?],
-  now: Int,
-  earned: Int,
-) {
-  require after.released(before, fetched), before.are_listed(crawl_before.crawler.index, homes.size)
+// Covers one step from `world`, which leaves ours as `crawl` and the requests as `after`.
+pub proof fn a_tick_keeps_time(world: World, crawl: Crawl, after: Requests, fetched: Size?) {
+  spec before = world.requests
+  spec homes = world.docs.homes()
+  spec now = world.now + tick
+  spec earned = spendable(world.budget)
+
+  require after.released(before, fetched)
   require if before.next() is some(first) {
-    crawl.served(crawl_before, first.page, fetched, homes, now, earned)
+    crawl.served(world.ours, first.page, fetched, homes, now, earned)
   }
 
   claim after.are_within(before)
   claim every last: Wait {
     if after.reach(last) {
       credit_ahead(crawl, after, homes, now, last)
-        <= credit_ahead(crawl_before, before, homes, now - tick, last) - earned
+        <= credit_ahead(world.ours, before, homes, world.now, last) - earned
     }
   }
 
@@ -160,7 +157,7 @@ pub proof fn a_tick_keeps_time(
   prove every last: Wait {
     if after.reach(last) {
       credit_ahead(crawl, after, homes, now, last)
-        <= credit_ahead(crawl_before, before, homes, now - tick, last) - earned
+        <= credit_ahead(world.ours, before, homes, world.now, last) - earned
     }
   } by {
     prove before.has_ahead(first.page, last)
@@ -169,7 +166,7 @@ pub proof fn a_tick_keeps_time(
     }
 
     costs = costs_ahead(crawl, after, homes, last)
-    earlier = costs_ahead(crawl_before, before, homes, last)
+    earlier = costs_ahead(world.ours, before, homes, last)
     prove every i in 0..costs.size { 0 <= costs[i] <= earlier[i] }
     sum_falls(costs, earlier, first.page)
   }
