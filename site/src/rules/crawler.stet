@@ -71,6 +71,7 @@ pub fn Crawler.choose(
   claim @frontier.kept_redirects(old @frontier)
 
   // While any page waits, two turns in each round of five go to the first in line, and no others.
+  // The figures are written out, so that the share doesn't come from the code that keeps to it.
   claim if requests.next() is some(first) and @index.entries.has(first.page) {
     result is some(choice)
       and @frontier.since_fair() == (old @frontier.since_fair() + 1) % 5

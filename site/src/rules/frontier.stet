@@ -278,6 +278,9 @@ pub fn Frontier.take_turn(
   claim @took_turn(old self, result?.id, habits)
   claim @stamped(old self, result?.id, now) and @kept_redirects(old self)
   claim if result is some(turn) { not turn.is_favorite or turn.id == favorite }
+
+  // A favorite that's open gets the first 4 turns in each round of 5. The figures are written out,
+  // here and below, so that the round's length doesn't come from the code that keeps to it.
   claim if favorite is some(id) and 0 <= id < @known.size and old @is_open(id, habits) {
     result?.is_favorite == (old @since_fair() < 4)
   }

@@ -60,7 +60,8 @@ pub fn Rota.take_turn(
   claim if result is some(turn) { 0 <= turn.id < @size() and is_open(turn.id) }
   claim if result is some(turn) { not turn.is_favorite or turn.id == favorite }
 
-  // A favorite that's open gets any turn but the fifth.
+  // A favorite that's open gets the first 4 turns in each round of 5. The figures are written out,
+  // here and below, so that the round's length doesn't come from the code that keeps to it.
   claim if favorite is some(id) and 0 <= id < @size() and is_open(id) {
     result?.is_favorite == (old @since_fair() < 4)
   }
