@@ -9,6 +9,8 @@ import ./requests { Requests, no_requests }
 import ./rota { request_turns }
 import ./web { Fetched, Reply }
 
+part proofs/crawler
+
 // At most one turn in this many goes to an address just because it has never been tried.
 const explore_every = 4
 
@@ -36,10 +38,10 @@ pub type Crawler {
   pub readonly likely_moved: Set<Size>,
   turns: Int,
 }
-  // No search entry is ever cut off from further visits by the exclusion of a family.
+  // Turns: no search entry is ever cut off from further visits by the exclusion of a family.
   claim every _, entry in @index.entries { @frontier.protects(entry.address) }
   claim every _, address in @leads.forwarded { @frontier.protects(address) }
-  // Nor is an address ever retired while a page's turn or a request may go to it.
+  // Retiring: no address is ever retired while a page's turn or a request may go to it.
   claim every _, entry in @index.entries { not @frontier.is_retirable(entry.address) }
   claim every _, address in @leads.forwarded { not @frontier.is_retirable(address) }
 
@@ -70,7 +72,7 @@ pub fn Crawler.choose(
   claim @frontier.stamped(old @frontier, result?.id, now)
   claim @frontier.kept_redirects(old @frontier)
 
-  // While any page waits, two turns in each round of five go to the first in line, and no others.
+  // Share: while any page waits, 2 turns in each round of 5 go to the first in line, and no others.
   // The figures are written out, so that the share doesn't come from the code that keeps to it.
   claim if requests.next() is some(first) and @index.entries.has(first.page) {
     result is some(choice)
@@ -131,35 +133,6 @@ fn Crawler.most_promising(self, now: Int, habits: Habits) -> Size? {
   best
 }
 
-spec fn Crawler.asks_at(self, address: Str) -> Bool {
-  any page: Size {
-    @index.entries.get(page)?.address == address or @leads.forwarded.get(page) == address
-  }
-}
-
-// How the reply to a visit changes what's known of each address's redirect.
-pub spec fn Crawler.tracked(self, before: Crawler, visited: Int, reply: Reply) -> Bool {
-  every id, known in @frontier.known {
-    was = before.frontier.redirect_of(id)
-    is_home = reply == :redirect(known.address)
-      or reply is :found(fetched) and fetched.home == known.address
-    is_followed = was == :followed
-      or was == :retirable
-      or id != visited and was is some(:found(lead)) and lead == visited
-    if id == visited and is_home and reply is :redirect(_) {
-      true  // The site never redirects an address to itself.
-    } else if is_home or id == visited and reply is not :redirect(_) {
-      known.redirect is none
-    } else if is_followed {
-      known.redirect == if @asks_at(known.address) { :followed } else { :retirable }
-    } else if id == visited and reply is :redirect(target) {
-      known.redirect is some(:found(lead)) and @frontier.id_of(target) == lead
-    } else {
-      known.redirect == was
-    }
-  }
-}
-
 // Takes in the site's reply for the address with this id.
 pub fn Crawler.record(
   edit self,
@@ -175,7 +148,7 @@ pub fn Crawler.record(
   claim if reply is :redirect(target) { @frontier.protects(target) }
   claim @tracked(old self, id, reply)
 
-  // A page is asked for at the same address as before, until that has been fetched.
+  // Deadlines: a page is asked for at the same address as before, until that has been fetched.
   spec visited = old @frontier.known[id].address
   claim every page: Size {
     identical(@leads.forwarded.get(page), old @leads.forwarded.get(page)) or match reply {

@@ -5,6 +5,8 @@ import ./clock { day }
 import ./routes { Routes, Spelling }
 import ./web { Fetched, Reply, Revision }
 
+part proofs/docs
+
 // A widget on a section's front page links to that same page under ever more addresses.
 pub table Widget | label: Str         | section: Section | parameter: Str {
   calendar       | "calendar"         | :changelog       | "month"
@@ -86,15 +88,6 @@ pub fn Docs.home(self, page: Size) -> Str {
   @routes.address(page, @folders[Int(@pages[page].section)])
 }
 
-pub spec fn Docs.homes(self) -> [Text?] { homes_of(@pages, @routes, @folders) }
-
-spec fn homes_of(pages: [Page], routes: Routes, folders: [Spelling]) -> [Text?] {
-  claim result.size == pages.size
-
-  range_list(0, pages.size)
-    .map(page => routes.spelled(page, try folders.get(Int(pages[page].section))))
-}
-
 pub fn Docs.revision(self, page: Size) -> Revision { Revision(@revisions[page]) }
 
 // Nobody has tidied the sitemap, so it still lists the ancient address of one page in twenty.
@@ -134,32 +127,6 @@ pub fn Docs.landing(self, address: Str) -> Text? {
     :redirect(target) => target
     :missing => none
   }
-}
-
-// A redirect leads straight to the page, so a crawler can't be sent round in circles.
-pub fn redirects_once(docs: Docs, address: Str) -> Bool {
-  claim result
-
-  :redirect(target) = docs.fetch(address) else return true
-  docs.fetch(target) is :found(fetched) and fetched.home == target
-}
-
-// A reply gives nothing away about any page but the one that was asked for. So two sites give the
-// same reply if they agree on that page's text and home, and on the widgets.
-pub fn tells_of_one_page(here: Docs, there: Docs, address: Str) -> Bool {
-  claim result
-
-  if here.routes.page_at(address) != there.routes.page_at(address) { return true }
-  if here.routes.page_at(address) is some(page) {
-    is_alike = here.pages[page].slug == there.pages[page].slug
-      and here.pages[page].section == there.pages[page].section
-      and here.revisions[page] == there.revisions[page]
-      and here.home(Size(page)) == there.home(Size(page))
-      and here.widgets == there.widgets
-    if not is_alike { return true }
-  }
-
-  here.fetch(address) == there.fetch(address)
 }
 
 fn Docs.widget_links(self, page: Size, address: Str) -> List<Text> {
