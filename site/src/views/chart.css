@@ -15,25 +15,6 @@ i { width: 8px; height: 8px; border-radius: 50%; background: currentColor; trans
 .level span { position: absolute; right: calc(100% + 0.4rem); translate: 0 -50% }
 .day { top: calc(100% + 0.3rem); translate: -50%; color: var(--muted-foreground); white-space: nowrap }
 
-/* The lines end where the labels begin, so none can cross a label. */
-.flag { top: -0.25rem; bottom: 0; width: 6px; border-left: 1px dashed rgb(255 255 255 / 0.4) }
-
-/* labels.stet counts on letters of one width, and leaves one to spare for the padding. */
-.label, .ruler { font-family: var(--mono) }
-.label {
-  position: absolute;
-  bottom: calc(100% + 0.25rem);
-  padding: 0 0.35ch;
-  border-radius: 3px;
-  background: var(--accent);
-  line-height: 1.3;
-  white-space: nowrap;
-}
-.flag .label { bottom: 100%; margin-left: -1px }
-
-/* It's as wide as the chart, and as tall as a letter is wide. */
-.ruler { inset-inline: 0; height: 1ch; visibility: hidden }
-
 .readout {
   top: 0.25rem;
   width: max-content;

@@ -2,7 +2,7 @@
 import random
 import test_tabs { BrowserTab, css, wait }
 import ../helpers {
-  open_on_a_phone, open_paused, open_wide, outdated_percent, shares, skip_days, twin_after,
+  open_on_a_phone, open_paused, open_wide, outdated_percent, shares, skip_days, text_of, twin_after,
 }
 import ../rules/clock
 
@@ -202,4 +202,68 @@ test "the arrow keys step from a tapped reading, which a tap elsewhere still cle
   expect readout(tab) == ["Day 3, 23:00", "Yours 12.4%", "Old 25.8%"]
   tab.tap(css("#score-title"))
   expect readout(tab).is_empty()
+}
+
+test "the keys alone can read a past share, and a flag that shares a label" {
+  tab = open_paused()
+  tab.press("d")
+  tab.press("r")
+  tab.press("r")
+  expect text_of(tab, ".label") == "v4.4.0 +2"
+  tab.focus("How it works")
+  tab.press("tab")
+  expect tab.is_focused(css("#plot"))
+  tab.press("left")
+  expect tab.texts(css(".readout p"))[0] == "Day 1, 23:00"
+
+  for _ in 0..3 { tab.press("tab") }
+  wait(1s)
+  expect tab.is_visible("Published v4.3.0 · Day 2, 00:00")
+}
+
+test "the arrow keys reach every reading that the pointer does, and stop at each end" {
+  set_time_limit(120s)
+  tab = open_paused()
+  tab.press("r")
+  tab.focus("How it works")
+  tab.press("tab")
+
+  // The chart begins 48 hours before the takeover.
+  var readings: List<Text> = [text_of(tab, ".readout p")]
+  for _ in 0..49 {
+    tab.press("left")
+    readings.push(text_of(tab, ".readout p"))
+  }
+
+  expect readings[49] == readings[48]
+  tab.press("right")
+  expect text_of(tab, ".readout p") == readings[47]
+  tab.press("tab")
+  expect tab.count(css(".readout")) == 0
+  tab.press("shift+tab")
+  tab.press("right")
+  expect text_of(tab, ".readout p") == readings[0]
+
+  // It spans eight days, so each hour is one part in 192 of its width.
+  width = tab.bounding_box(css("#plot")).width
+  for hours_ago in 0..48 {
+    tab.point_at(css("#plot"), width * F64(48 - hours_ago) / 192.0, 60.0)
+    expect text_of(tab, ".readout p") == readings[hours_ago] and not readings[hours_ago].is_empty()
+  }
+}
+
+test "the readout keeps to three lines inside the window, all across a phone's chart" {
+  set_time_limit(120s)
+  tab = open_paused()
+  tab.resize(360, 740)
+  skip_days(tab, 9)
+  width = tab.bounding_box(css("#plot")).width
+  for percent in 1..100 by 7 {
+    tab.point_at(css("#plot"), width * F64(percent) / 100.0, 60.0)
+    lines = tab.bounding_boxes(css(".readout p"))
+    expect lines.size == 3
+    for line in lines {
+      expect line.height < 20.0 and line.x > 0.0 and line.x + line.width < 360.0
+    }
+  }
 }
