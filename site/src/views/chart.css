@@ -9,21 +9,7 @@ svg { inset: 0; width: 100%; height: 100%; overflow: visible }
 polygon { fill: rgb(79 224 200 / 0.12) }
 polyline { fill: none; stroke: currentColor; stroke-width: 1.5; stroke-linejoin: round; vector-effect: non-scaling-stroke }
 polyline.ours { stroke-width: 2.25 }
-i { width: 8px; height: 8px; border-radius: 50%; background: currentColor; translate: -50% -50%; pointer-events: none }
 
 .level { inset-inline: 0; border-top: 1px solid var(--rule); color: var(--muted-foreground) }
 .level span { position: absolute; right: calc(100% + 0.4rem); translate: 0 -50% }
 .day { top: calc(100% + 0.3rem); translate: -50%; color: var(--muted-foreground); white-space: nowrap }
-
-.readout {
-  top: 0.25rem;
-  width: max-content;
-  padding: 0.3rem 0.5rem;
-  border: 1px solid var(--rule);
-  border-radius: 6px;
-  background: var(--well);
-  translate: 0.6rem;
-  white-space: nowrap;
-  pointer-events: none;
-}
-.readout.flipped { translate: calc(-100% - 0.6rem) }
