@@ -29,6 +29,7 @@ test "the example in README.md runs as shown" {
   wait(3s)
   tab.click("Pause")
   start_over(tab)
+  expect shares(tab) == "26.7% | 26.7%"
   skip_days(tab, 7)
   expect shares(tab) == "10.2% | 25.2%"
   tab.click("Publish a major release")
