@@ -154,9 +154,3 @@ pub fn Crawl.time_after_requested(self, count: Int, now: Int, budget: Budget) ->
 }
 
 pub fn Crawl.visits_since(self, time: Int) -> Int { @log.count(visit => visit.at > time) }
-
-// The address that was fetched at `now`, if that's when the latest visit was.
-pub fn Crawl.fetched_at(self, now: Int) -> Text? {
-  visit = try @log.last()
-  if visit.at == now { @crawler.frontier.known[visit.id].address } else { none }
-}

@@ -120,15 +120,6 @@ pub fn Docs.fetch(self, address: Str) -> Reply {
   :found(Fetched { page, home, revision: @revision(page), links: @widget_links(page, address) })
 }
 
-// Where a reader's browser ends up from this address.
-pub fn Docs.landing(self, address: Str) -> Text? {
-  match @fetch(address) {
-    :found(fetched) => fetched.home
-    :redirect(target) => target
-    :missing => none
-  }
-}
-
 fn Docs.widget_links(self, page: Size, address: Str) -> List<Text> {
   if @pages[page].slug != catalog.front_slug { return [] }
   widget = @widgets.first_where(widget => widget.section == @pages[page].section) else return []

@@ -18,6 +18,12 @@ pub fn starts_in_the_dark(here: Docs, there: Docs, now: Int) -> ProofOnly<Bool> 
   proof_only(if is_alike { identical(one, other) })
 }
 
+// The address that was fetched at `now`, if that's when the latest visit was.
+pub fn Crawl.fetched_at(self, now: Int) -> Text? {
+  visit = try @log.last()
+  if visit.at == now { @crawler.frontier.known[visit.id].address } else { none }
+}
+
 // Runs one tick of the same crawler on any two sites. It asks both for the same address, or neither
 // for any. Unless their replies differ, nothing at all in it then tells the two apart.
 pub fn learns_only_by_fetching(

@@ -41,3 +41,14 @@ spec fn homes_of(pages: [Page], routes: Routes, folders: [Spelling]) -> [Text?] 
   range_list(0, pages.size)
     .map(page => routes.spelled(page, try folders.get(Int(pages[page].section))))
 }
+
+// Entries: addresses that redirect to one page make one search entry.
+
+// Where a reader's browser ends up from this address.
+pub fn Docs.landing(self, address: Str) -> Text? {
+  match @fetch(address) {
+    :found(fetched) => fetched.home
+    :redirect(target) => target
+    :missing => none
+  }
+}

@@ -127,8 +127,7 @@ pub proof fn finishes_when_all_are_fetched(before: World, after: World, scope: S
   }
 }
 
-// A step from `before`, in which ours may have fetched a `page`, keeps the requests in step with
-// the index.
+// The requests follow the index through one step from `before`, in which ours may fetch a `page`.
 proof fn a_step_keeps_requests(before: World, after: Requests, index: Index, page: Size?) {
   require after.released(before.requests, page),
     index.refreshed(before.ours.crawler.index, page, before.now + tick)
